@@ -1,0 +1,39 @@
+// How much two groups have to overlap to count as related.
+
+// A fraction from 0 to 1. It's exact, so that two of three members meet a share of two thirds.
+pub type Share { pub readonly part: u32, pub readonly whole: u32 } where whole > 0 and part <= whole
+
+pub data InvalidShare { part: Int, whole: Int }
+
+pub InvalidShare is Shown {
+  fn text(self) -> Text {
+    "{@part}/{@whole} isn't a share: it must be from 0 to 1, with a whole of 1 to {u32.max_value()}"
+  }
+}
+
+pub fn Share.new(part: Int, whole: Int) -> Share fails InvalidShare {
+  claim succeeds == (0 <= part <= whole and 1 <= whole <= u32.max_value())
+  claim if succeeds { result.part == part and result.whole == whole }
+
+  if not (0 <= part <= whole and 1 <= whole <= u32.max_value()) {
+    fail InvalidShare { part, whole }
+  }
+
+  Share { part: u32(part), whole: u32(whole) }
+}
+
+// Whether `count` members are at least this share of a group of `size`.
+pub fn Share.is_met(self, count: Int, size: Int) -> Bool {
+  claim result == (count * @whole >= size * @part)
+
+  i128(count) * i128(@whole) >= i128(size) * i128(@part)
+}
+
+const half = Share { part: 1, whole: 2 }
+
+pub data Options {
+  // A label only passes to a group that has at least this share of the old group's members,
+  old_share: Share = half,
+  // and in which those members are at least this share.
+  new_share: Share = half,
+}
