@@ -1,5 +1,5 @@
 // Decides which new group, if any, each old label passes to.
-import ./label { Label }
+import ./label { Label, label_of }
 import ./options { Options }
 import ./tally { tally }
 
@@ -62,8 +62,6 @@ fn overlaps<Item: Key + Owned + Copy, Group: Key + Owned + Copy>(
 
   found
 }
-
-fn label_of<Item: Key + Owned>(labels: Map<Item, Label>, item: Item) -> Label? { labels.get(item) }
 
 fn may_inherit<Group: Owned>(overlap: Overlap<Group>, options: Options) -> Bool {
   options.old_share.is_met(overlap.shared, overlap.old_size)

@@ -36,4 +36,7 @@ pub data Options {
   old_share: Share = half,
   // and in which those members are at least this share.
   new_share: Share = half,
+  // A group that ends is linked to each group that took at least this share of its members, and one
+  // that starts is linked to each group that supplied it. Links are what make splits and merges.
+  link_share: Share = half,
 }

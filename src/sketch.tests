@@ -15,3 +15,14 @@ pub fn groups(sketch: Str) -> Map<Char, Int> {
 pub fn labeled(sketch: Str) -> Map<Char, Label> {
   Map.of_pairs(groups(sketch).map((item, position) => (item, Label(position + 1))))
 }
+
+// Each word starts with its label, as in "1ab 4cd".
+pub fn with_labels(sketch: Str) -> Map<Char, Label> {
+  var labels = Map<Char, Label>()
+  for word in sketch.words() {
+    label = Label(word[..1].to_int() else panic("a word starts with a digit"))
+    for item in word[1..].chars { labels[item] = label }
+  }
+
+  labels
+}
