@@ -75,3 +75,8 @@ fn Census.is_link(self, from: Label, to: Label, share: Share) -> Bool {
   returning = @new_sizes[to] - (@routes.get((none, to)) else 0)
   ends and starts and share.is_met(size, remaining) and share.is_met(size, returning)
 }
+
+// The two labels that this flow links, if its items went as a group.
+pub fn Flow.link(self) -> (Label, Label)? {
+  if @kind is :stayed | :carried { (try @from, try @to) } else { none }
+}
