@@ -1,0 +1,41 @@
+import ./src/sketch { groups }
+
+fn grouped(sketch: Str) -> Grouping<Char, Int> { Grouping.of_map(groups(sketch)) }
+
+test "renumbering is no change" {
+  Comparison { old_labels, report } = compare(grouped("abc de"), grouped("ed bca"))
+  expect report.is_unchanged()
+  expect report.labels[0] == old_labels[1] and report.labels[1] == old_labels[0]
+  expect report.events == [:continued(Label(1)), :continued(Label(2))]
+  expect report.moved.is_empty() and report.carried.is_empty()
+}
+
+test "each item that changed is listed once, with the reason" {
+  report = compare(grouped("abcdef ghijz"), grouped("fe ihgd cba jy")).report
+  expect not report.is_unchanged()
+  expect report.moved == [Move { item: 'd', from: Label(1), to: Label(2) }]
+  expect report.carried == [
+    Move { item: 'e', from: Label(1), to: Label(3) },
+    Move { item: 'f', from: Label(1), to: Label(3) },
+    Move { item: 'j', from: Label(2), to: Label(4) },
+  ]
+  expect report.joined == [Member { item: 'y', label: Label(4) }]
+  expect report.left == [Member { item: 'z', label: Label(2) }]
+}
+
+test "a retired label isn't reused, even if its group comes back" {
+  var tracker = Tracker<Char>.new()
+  expect tracker.advance(grouped("ab cd")).labels[1] == Label(2)
+  expect tracker.advance(grouped("ab")).events == [:continued(Label(1)), :dissolved(Label(2))]
+  expect tracker.advance(grouped("ab cd")).labels[1] == Label(3)
+  expect tracker.advance(grouped("")).labels.is_empty()
+  expect tracker.advance(grouped("ab")).labels[0] == Label(4)
+  expect tracker.labels.get('a') == Label(4) and tracker.labels.get('c') is none
+}
+
+test "items and groups can be any keys" {
+  var tracker = Tracker<Text>.new()
+  _ = tracker.advance(Grouping<Text, Int>.of_rows([("ann", 7), ("bo", 7), ("cy", -1)]))
+  report = tracker.advance(Grouping<Text, Text>.of_rows([("cy", "x"), ("bo", "y"), ("ann", "y")]))
+  expect report.is_unchanged() and report.labels["y"] == Label(1)
+}
