@@ -1,0 +1,70 @@
+// The rules in NOTES.md, as a user would check them, with no model of how labels are chosen.
+import random
+import regroup { Grouping, Label, Tracker }
+import ./histories { Night, grouping, random_nights, random_options, rows }
+
+// The same groups, under other names and in another order.
+fn disguised(night: Night, edit rng: random.Rng) -> Grouping<Int, Int> {
+  var names = List.filled_by(7, i => 10 * i - 30), shuffled = rows(night)
+  rng.shuffle(edit names)
+  rng.shuffle(edit shuffled)
+  Grouping.of_rows(shuffled.map(((item, group)) => (item, names[group])))
+}
+
+test "renumbering is never a change, whatever came before" (seed: u32) {
+  var rng = random.new(seed), tracker = Tracker<Int>.new()
+  for night in random_nights(edit rng) {
+    _ = tracker.advance(grouping(night), random_options(edit rng))
+    before = copy tracker.labels
+    report = tracker.advance(disguised(night, edit rng), random_options(edit rng))
+    expect tracker.labels == before and report.is_unchanged()
+    expect report.events.all(event => event is :continued(_))
+    expect report.moved.size + report.carried.size + report.joined.size + report.left.size == 0
+  }
+}
+
+test "the groups' names and the order of the rows make no difference" (seed: u32) {
+  var rng = random.new(seed), plain = Tracker<Int>.new(), other = Tracker<Int>.new()
+  options = random_options(edit rng)
+  for night in random_nights(edit rng) {
+    var expected = plain.advance(grouping(night), options)
+    report = other.advance(disguised(night, edit rng), options)
+    expected.labels = report.labels  // Their keys are the names, so the items' labels are compared.
+    expect report == expected and other.labels == plain.labels
+  }
+}
+
+test "nobody moves, and nothing splits or merges, because others join or leave" (seed: u32) {
+  var rng = random.new(seed), tracker = Tracker<Int>.new()
+  homes = List.filled_by(20, _ => rng.below(4))
+  for _ in 0..8 {
+    night: Night = homes.map(home => if rng.below(3) == 0 { some(home) } else { none })
+    report = tracker.advance(grouping(night), random_options(edit rng))
+    expect report.moved.is_empty()
+    expect report.events.all(event => event is not :split(_, _) | :merged(_, _))
+  }
+}
+
+test "nobody moves when groups only split, or only merge" (seed: u32) {
+  var rng = random.new(seed), tracker = Tracker<Int>.new()
+  fine = List.filled_by(30, _ => rng.below(12))
+  for divisor in [1, 3, 12, 2, 1, 12, 1] {
+    night: Night = fine.map(group => some(group / divisor))
+    expect tracker.advance(grouping(night), random_options(edit rng)).moved.is_empty()
+  }
+}
+
+test "the flows out of and into each label add up to its members" (seed: u32) {
+  var rng = random.new(seed), tracker = Tracker<Int>.new()
+  for night in random_nights(edit rng) {
+    before = tracker.labels.values()
+    flows = tracker.advance(grouping(night), random_options(edit rng)).flows
+    expect before.sorted() == flows.flat_map(flow => repeated(flow.from, flow.size)).sorted()
+    expect tracker.labels.values().sorted()
+      == flows.flat_map(flow => repeated(flow.to, flow.size)).sorted()
+  }
+}
+
+fn repeated(side: Label?, count: Int) -> List<Label> {
+  if side is some(label) { List.filled(count, label) } else { [] }
+}
