@@ -11,6 +11,7 @@ import ./src/events
 import ./src/flows
 import ./src/grouping
 import ./src/label
+import ./src/lineage
 import ./src/options
 import ./src/report
 import ./src/tracker
@@ -33,6 +34,9 @@ pub type Member<Item> = report.Member<Item>
 
 // What lasts from run to run.
 pub type Tracker<Item> = tracker.Tracker<Item>
+pub type Lineage = lineage.Lineage
+pub type Life = lineage.Life
+pub type Link = lineage.Link
 
 pub data Comparison<Item: Owned, Group: Key + Owned> {
   // The labels that yesterday's groups were given, which the report refers to.

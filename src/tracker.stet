@@ -2,6 +2,7 @@
 import ./flows { find_flows }
 import ./grouping { Grouping }
 import ./label { Label }
+import ./lineage { Lineage }
 import ./matching { choose_labels }
 import ./options { Options }
 import ./report { Report, make_report }
@@ -9,11 +10,10 @@ import ./report { Report, make_report }
 pub type Tracker<Item: Key + Ordered + Owned + Copy> {
   // Each item's label as of the last run.
   pub readonly labels: Map<Item, Label>,
-  // How many labels have ever been given out.
-  label_count: Int,
+  pub readonly lineage: Lineage,
 }
 
-pub fn Tracker.new() -> Tracker<Item> { Tracker { labels: Map(), label_count: 0 } }
+pub fn Tracker.new() -> Tracker<Item> { Tracker { labels: Map(), lineage: Lineage.new() } }
 
 // Compares today's groups with the last run's, and makes them the last run. On the first run every
 // group appears.
@@ -22,11 +22,11 @@ pub fn Tracker.advance<Item: Key + Ordered + Owned + Copy, Group: Key + Owned + 
   today: Grouping<Item, Group>,
   options: Options = Options {},
 ) -> Report<Item, Group> {
-  first_unused = Label(@label_count + 1)
+  first_unused = Label(@lineage.label_count() + 1)
   labels = choose_labels(@labels, today.group_of, first_unused, options)
   after = relabeled(today.group_of, labels)
   flows = find_flows(@labels, after, options.link_share)
-  @label_count += labels.count((_, label) => label >= first_unused)
+  @lineage.record(labels.count((_, label) => label >= first_unused), flows)
   report = make_report(@labels, after, labels, flows)
   @labels = after
   report

@@ -68,3 +68,20 @@ test "the flows out of and into each label add up to its members" (seed: u32) {
 fn repeated(side: Label?, count: Int) -> List<Label> {
   if side is some(label) { List.filled(count, label) } else { [] }
 }
+
+test "a label is in use from its first run until it's retired, and never again" (seed: u32) {
+  var rng = random.new(seed), tracker = Tracker<Int>.new(), in_use = List<Set<Label>>()
+  for night in random_nights(edit rng) {
+    labels = tracker.advance(grouping(night), random_options(edit rng)).labels
+    in_use.push(Set.of(labels.values()))
+    expect in_use.last()?.size == labels.size
+  }
+
+  for number in 1..=tracker.lineage.label_count() {
+    life = tracker.lineage.life(Label(number)) else panic("every label has a life")
+    expect in_use[life.first_run - 1].has(Label(number))
+    for index, labels in in_use {
+      expect labels.has(Label(number)) == (life.first_run <= index + 1 < (life.retired_in else 99))
+    }
+  }
+}

@@ -1,0 +1,30 @@
+import ./grouping { Grouping }
+import ./sketch { groups }
+import ./tracker { Tracker }
+
+fn lineage_of(nights: [Str]) -> Lineage {
+  var tracker = Tracker<Char>.new()
+  for night in nights { _ = tracker.advance(Grouping.of_map(groups(night))) }
+  tracker.lineage
+}
+
+test "a label's life has its first run, its retirement and its links" {
+  lineage = lineage_of(["abcde", "abc de", "abc de", "abcde"])
+  split = Link { run: 2, from: Label(1), to: Label(2), size: 2 }
+  merge = Link { run: 4, from: Label(2), to: Label(1), size: 2 }
+  expect lineage.run_count == 4 and lineage.label_count() == 2
+  expect lineage.life(Label(1)) == Life { first_run: 1, parents: [merge], children: [split] }
+  expect lineage.life(Label(2))
+    == Life { first_run: 2, retired_in: 4, parents: [split], children: [merge] }
+  expect lineage.is_current(Label(1)) and not lineage.is_current(Label(2))
+}
+
+test "switching sides makes no link" {
+  expect lineage_of(["abc def", "abf dec"]).life(Label(1)) == Life { first_run: 1 }
+}
+
+test "a label that was never given out has no life" {
+  label = Label(each(Int.min_value(), 0, 2, Int.max_value()))
+  lineage = lineage_of(["ab"])
+  expect lineage.life(label) is none and not lineage.is_current(label)
+}
