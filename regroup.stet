@@ -37,6 +37,7 @@ pub type Tracker<Item> = tracker.Tracker<Item>
 pub type Lineage = lineage.Lineage
 pub type Life = lineage.Life
 pub type Link = lineage.Link
+pub type UnknownLabel = lineage.UnknownLabel
 
 pub data Comparison<Item: Owned, Group: Key + Owned> {
   // The labels that yesterday's groups were given, which the report refers to.

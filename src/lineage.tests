@@ -28,3 +28,33 @@ test "a label that was never given out has no life" {
   lineage = lineage_of(["ab"])
   expect lineage.life(label) is none and not lineage.is_current(label)
 }
+
+fn numbers(labels: [Label]) -> List<Int> { labels.map(label => Int(label)) }
+
+test "a group is followed through a split and then a merge" {
+  lineage = lineage_of(["abc x", "a b c x", "ab c x", "ab c"])
+  expect numbers(lineage.descendants(Label(1))) == [3, 4, 5]
+  expect numbers(lineage.successors(Label(1))) == [3, 5]
+  expect numbers(lineage.ancestors(Label(3))) == [1, 4]
+  expect lineage.successors(Label(2)).is_empty()
+}
+
+test "a part that split off earlier doesn't come from a later merge" {
+  lineage = lineage_of(["abcd x", "abc d x", "abcx d"])
+  expect numbers(lineage.descendants(Label(2))) == [1]
+  expect numbers(lineage.ancestors(Label(3))) == [1]
+  expect numbers(lineage.successors(Label(1))) == [1, 3]
+  expect numbers(lineage.successors(Label(1), as_of_run: 2)) == [1]
+}
+
+test "a group isn't its own ancestor when a part of it comes back" {
+  lineage = lineage_of(["abc", "ab c", "abc"])
+  expect numbers(lineage.ancestors(Label(1))) == [2]
+  expect numbers(lineage.descendants(Label(1))) == [2]
+}
+
+test "an unknown label can't be followed" {
+  lineage = lineage_of(["ab"])
+  expect lineage.ancestors(Label(0)) fails UnknownLabel { .. }
+  expect lineage.successors(Label(2)) fails UnknownLabel { label: Label(2) }
+}
