@@ -15,8 +15,13 @@ pub data Life {
   children: List<Link> = [],
 }
 
+// Whether a group had this label in that run.
+pub fn Life.includes(self, run: Int) -> Bool {
+  @first_run <= run and not (@retired_in is some(end) and end <= run)
+}
+
 // Label n's life is at index n - 1. None is ever removed, which is why no label is reused.
-pub type Lineage { pub readonly run_count: Size = 0, lives: List<Life> = [] }
+pub type Lineage { pub readonly run_count: Size = 0, pub readonly lives: List<Life> = [] }
 
 internal fn Lineage.new() -> Lineage { Lineage {} }
 
@@ -53,6 +58,31 @@ internal fn Lineage.record(edit self, new_count: Size, flows: [Flow]) {
 fn Lineage.add_link(edit self, link: Link) {
   @lives[Int(link.from) - 1].children.push(link)
   @lives[Int(link.to) - 1].parents.push(link)
+}
+
+// Rebuilds a lineage from its lives, which have no links yet, and its links in the order of their
+// runs. Returns none if their runs don't fit together.
+internal fn Lineage.restore(run_count: Size, take lives: List<Life>, links: [Link]) -> Lineage? {
+  // No tracker lives this long, and a damaged count near the type's limit would overflow later.
+  if run_count > 1 << 48 { return none }
+  for life in lives {
+    if not 1 <= life.first_run <= run_count { return none }
+    if life.retired_in is some(run) and not life.first_run < run <= run_count { return none }
+  }
+
+  var lineage = Lineage { run_count, lives }, last_run = 1
+  for link in links {
+    if not last_run <= link.run <= run_count or link.size < 1 or link.from == link.to {
+      return none
+    }
+
+    if not (try lineage.life(link.from)).includes(link.run - 1) { return none }
+    if not (try lineage.life(link.to)).includes(link.run) { return none }
+    lineage.add_link(link)
+    last_run = link.run
+  }
+
+  lineage
 }
 
 pub data UnknownLabel { label: Label }

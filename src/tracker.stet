@@ -1,8 +1,12 @@
 // Carries labels from one run to the next.
+part saving
+
+import bytes { Bytes }
+import json { Json }
 import ./flows { find_flows }
 import ./grouping { Grouping }
 import ./label { Label }
-import ./lineage { Lineage }
+import ./lineage { Life, Lineage, Link }
 import ./matching { choose_labels }
 import ./options { Options }
 import ./report { Report, make_report }

@@ -1,0 +1,62 @@
+import bytes
+import json
+import random
+import regroup { Grouping, Label, Tracker }
+import ./histories { grouping, random_nights, random_options }
+
+test "a tracker that's saved and loaded each night acts like one that never was" (seed: u32) {
+  var rng = random.new(seed), kept = Tracker<Int>.new(), loaded = Tracker<Int>.new()
+  for night in random_nights(edit rng) {
+    loaded = if rng.below(2) == 0 {
+      json.decode<Tracker<Int>>(json.encode(loaded))
+    } else {
+      bytes.try_decode<Tracker<Int>>(bytes.encode(loaded)) else panic("it was just written")
+    }
+
+    expect loaded.labels == kept.labels and loaded.lineage.lives == kept.lineage.lives
+    expect loaded.lineage.run_count == kept.lineage.run_count
+    options = random_options(edit rng)
+    expect loaded.advance(grouping(night), options) == kept.advance(grouping(night), options)
+  }
+}
+
+// Files like this one are on users' disks, so later versions have to go on reading it.
+const saved =
+  `{"run_count":2,"label_count":2,"labels":[{"label":1,"first_run":1,"members":["a","b","c"]},`
+    + `{"label":2,"first_run":1,"retired_in":2,"members":[]}],`
+    + `"links":[{"run":2,"from":2,"to":1,"size":1}]}`
+
+test "the saved form stays as it is" {
+  var tracker = Tracker<Text>.new()
+  _ = tracker.advance(Grouping.of_lists<Text>([["a", "b"], ["c"]]))
+  _ = tracker.advance(Grouping.of_lists<Text>([["a", "b", "c"]]))
+  expect json.encode(tracker) == saved
+}
+
+test "a retired label stays retired after a load" {
+  var tracker = json.decode<Tracker<Text>>(saved)
+  expect tracker.advance(Grouping.of_lists<Text>([["a", "b"], ["c"]])).labels[1] == Label(3)
+}
+
+test "a file that contradicts itself is refused" {
+  (good, bad) = each(
+    (`"label_count":2`, `"label_count":3`),
+    (`"label":2`, `"label":3`),
+    (`"run_count":2`, `"run_count":1`),
+    (`"run_count":2`, `"run_count":-1`),
+    (`"run_count":2`, `"run_count":72057594037927936`),
+    (`"first_run":1,"members"`, `"first_run":0,"members"`),
+    (`"retired_in":2,`, ""),
+    (`"retired_in":2`, `"retired_in":1`),
+    (`"members":[]`, `"members":["d"]`),
+    (`"b"`, `"a"`),
+    (`"run":2`, `"run":1`),
+    (`"run":2`, `"run":3`),
+    (`"from":2`, `"from":1`),
+    (`"from":2`, `"from":9`),
+    (`"from":2,"to":1`, `"from":1,"to":2`),
+    (`"size":1`, `"size":0`),
+  )
+  expect saved.contains(good)
+  expect json.decode<Tracker<Text>>(saved.replace(good, bad)) fails json.Error { .. }
+}
