@@ -1,7 +1,7 @@
 // Counts the items that went from each label to each other one, and says why they did.
 import ./label { Label, label_of }
 import ./options { Share }
-import ./tally { tally }
+import ./tally { sizes, tally }
 
 pub type FlowKind =
   | stayed   // The items kept their label.
@@ -27,8 +27,8 @@ pub fn find_flows<Item: Key + Owned + Copy>(
 ) -> List<Flow> {
   census = Census {
     routes: tally(routes(before, after)),
-    old_sizes: tally(before.values()),
-    new_sizes: tally(after.values()),
+    old_sizes: sizes(before),
+    new_sizes: sizes(after),
   }
 
   var flows = census.routes.map((route, size) => Flow {

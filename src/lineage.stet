@@ -39,11 +39,13 @@ pub fn Lineage.is_current(self, label: Label) -> Bool {
   @life(label) is some(life) and life.retired_in is none
 }
 
-// Adds a run that gave out `new_count` labels.
-internal fn Lineage.record(edit self, new_count: Size, flows: [Flow]) {
+// Adds a run, after which labels up to `highest` have been given out.
+internal fn Lineage.record(edit self, highest: Label, flows: [Flow]) {
+  claim @label_count() == max((old self).label_count(), Int(highest))
+
   @run_count += 1
   run = @run_count
-  @lives.grow_by(new_count, Life { first_run: run })
+  @lives.grow_to(Int(highest), Life { first_run: run })
 
   in_use = Set.of(flows.filter_map(flow => flow.to))
   for flow in flows {
@@ -63,6 +65,8 @@ fn Lineage.add_link(edit self, link: Link) {
 // Rebuilds a lineage from its lives, which have no links yet, and its links in the order of their
 // runs. Returns none if their runs don't fit together.
 internal fn Lineage.restore(run_count: Size, take lives: List<Life>, links: [Link]) -> Lineage? {
+  claim if result is some(restored) { restored.label_count() == (old lives).size }
+
   // No tracker lives this long, and a damaged count near the type's limit would overflow later.
   if run_count > 1 << 48 { return none }
   for life in lives {

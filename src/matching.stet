@@ -1,7 +1,8 @@
 // Decides which new group, if any, each old label passes to.
 import ./label { Label, label_of }
 import ./options { Options }
-import ./tally { tally }
+import ./tally { sizes, tally }
+import ./terms { is_one_to_one, is_used, qualifies, shared_by, size_of }
 
 // An old group and a new one that have members in common.
 data Overlap<Group: Owned> { label: Label, group: Group, shared: Int, old_size: Int, new_size: Int }
@@ -14,23 +15,66 @@ pub fn choose_labels<Item: Key + Ordered + Owned + Copy, Group: Key + Owned + Co
   first_unused: Label,
   options: Options,
 ) -> Map<Group, Label> {
+  proved require every _, label in before { label < first_unused }
+  claim every group: Group { result.has(group) == is_used(today, group) }
+
+  claim is_one_to_one(result)
+  claim every group, label in result {
+    label >= first_unused or qualifies(before, today, label, group, options)
+  }
+
+  claim every _, label in result { label >= first_unused or is_used(before, label) }
+
+  claim every item, group in today {
+    if before.get(item) is some(label) and qualifies(before, today, label, group, options) {
+      result[group] < first_unused or is_used(result, label)
+    }
+  }
+
   least = least_members(today)
   var candidates = overlaps(before, today).filter(overlap => may_inherit(overlap, options))
 
   // The most shared members win, then the fewest unshared ones, and then the oldest label. The last
   // tie goes by the members themselves, since the groups' names and order are arbitrary.
   candidates.sort_by(it => (-it.shared, it.old_size + it.new_size, it.label, least[it.group]))
+  prove every it in candidates { qualifies(before, today, it.label, it.group, options) }
+  prove every it in candidates { least.has(it.group) and is_used(before, it.label) }
+
+  prove every item, group in today {
+    if before.get(item) is some(label) and qualifies(before, today, label, group, options) {
+      any it in candidates { it.group == group and it.label == label }
+    }
+  }
+
   var labels = pass_labels(candidates)
 
   var unlabeled = least.keys().filter(group => not labels.has(group))
   unlabeled.sort_by(group => least[group])
-  for index, group in unlabeled { labels[group] = Label(Int(first_unused) + index) }
+  prove every group, _ in least { labels.has(group) or unlabeled.has(group) }
+  prove every group in unlabeled { least.has(group) and not labels.has(group) }
+  prove every group, label in labels { qualifies(before, today, label, group, options) }
+  prove every group, label in labels { least.has(group) and label < first_unused }
+  spec passed = labels
+  prove every item, group in today {
+    if before.get(item) is some(label) and qualifies(before, today, label, group, options) {
+      passed.has(group) or is_used(passed, label)
+    }
+  }
+
+  add_new_labels(edit labels, unlabeled, first_unused)
+  prove every group, label in passed { labels.get(group) == label }
+  prove every label: Label {
+    if is_used(passed, label) { is_used(labels, label) }
+  }
+
   labels
 }
 
 fn least_members<Item: Key + Ordered + Owned + Copy, Group: Key + Owned + Copy>(
   today: Map<Item, Group>,
 ) -> Map<Group, Item> {
+  claim every group: Group { result.has(group) == is_used(today, group) }
+
   var least = Map<Group, Item>()
   for item, group in today {
     edit so_far = least.get_or_insert_by(group, () => item)
@@ -44,12 +88,34 @@ fn overlaps<Item: Key + Owned + Copy, Group: Key + Owned + Copy>(
   before: Map<Item, Label>,
   today: Map<Item, Group>,
 ) -> List<Overlap<Group>> {
-  old_sizes = tally(before.values())
-  new_sizes = tally(today.values())
+  claim every it in result {
+    it.shared == shared_by(before, today, it.label, it.group)
+      and it.shared >= 1
+      and it.old_size == size_of(before, it.label)
+      and it.new_size == size_of(today, it.group)
+  }
+
+  claim every it in result {
+    any item, group in today { group == it.group and before.get(item) == it.label }
+  }
+
+  claim every item, group in today {
+    if before.get(item) is some(label) {
+      any it in result { it.group == group and it.label == label }
+    }
+  }
+
+  old_sizes = sizes(before)
+  new_sizes = sizes(today)
+  counts = count_pairs(before, today)
   var found = List<Overlap<Group>>()
-  for (earlier, group), shared in tally(
-    today.map((item, group) => (label_of(before, item), group))
-  ) {
+  for (earlier, group), shared in counts {
+    invariant every pair, _ in counts {
+      if pair.0 is some(label) and not _rest.has(pair) {
+        any it in found { it.group == pair.1 and it.label == label }
+      }
+    }
+
     label = earlier else continue
     found.push(Overlap {
       label,
@@ -63,6 +129,23 @@ fn overlaps<Item: Key + Owned + Copy, Group: Key + Owned + Copy>(
   found
 }
 
+// Counts today's items by the label that they had, if any, and the group that they're in.
+fn count_pairs<Item: Key + Owned + Copy, Group: Key + Owned + Copy>(
+  before: Map<Item, Label>,
+  today: Map<Item, Group>,
+) -> Map<(Label?, Group), Int> {
+  claim every item, group in today { result.has((label_of(before, item), group)) }
+  claim every pair, count in result {
+    count >= 1 and any item, group in today { pair == (label_of(before, item), group) }
+  }
+
+  claim every pair, count in result {
+    if pair.0 is some(label) { count == shared_by(before, today, label, pair.1) }
+  }
+
+  tally(today.map((item, group) => (label_of(before, item), group)))
+}
+
 fn may_inherit<Group: Owned>(overlap: Overlap<Group>, options: Options) -> Bool {
   options.old_share.is_met(overlap.shared, overlap.old_size)
     and options.new_share.is_met(overlap.shared, overlap.new_size)
@@ -70,12 +153,55 @@ fn may_inherit<Group: Owned>(overlap: Overlap<Group>, options: Options) -> Bool 
 
 // Takes each candidate in turn, unless its label or its group is already spoken for.
 fn pass_labels<Group: Key + Owned + Copy>(candidates: [Overlap<Group>]) -> Map<Group, Label> {
+  claim is_one_to_one(result)
+  claim every group, label in result {
+    any it in candidates { it.group == group and it.label == label }
+  }
+
+  claim every it in candidates { result.has(it.group) or is_used(result, it.label) }
+
   var labels = Map<Group, Label>(), passed = Set<Label>()
-  for candidate in candidates {
+  for at, candidate in candidates {
+    invariant is_one_to_one(labels)
+    invariant every _, label in labels { passed.has(label) }
+    invariant every label in passed { is_used(labels, label) }
+
+    invariant every it in candidates[..at] { labels.has(it.group) or passed.has(it.label) }
+
     if labels.has(candidate.group) or passed.has(candidate.label) { continue }
     labels[candidate.group] = candidate.label
     passed.add(candidate.label)
   }
 
   labels
+}
+
+fn add_new_labels<Group: Key + Owned + Copy>(
+  edit labels: Map<Group, Label>,
+  groups: [Group],
+  first_unused: Label,
+) {
+  proved require is_one_to_one(labels) and every _, label in labels { label < first_unused }
+  claim is_one_to_one(labels)
+  claim every group: Group {
+    if groups.has(group) {
+      labels.get(group) is some(label) and label >= first_unused
+    } else {
+      labels.get(group) == (old labels).get(group)
+    }
+  }
+
+  for index, next in groups {
+    invariant is_one_to_one(labels)
+    invariant every _, label in labels { Int(label) < Int(first_unused) + index }
+    invariant every group: Group {
+      if groups[..index].has(group) {
+        labels.get(group) is some(label) and label >= first_unused
+      } else {
+        labels.get(group) == (old labels).get(group)
+      }
+    }
+
+    labels[next] = Label(Int(first_unused) + index)
+  }
 }

@@ -30,6 +30,8 @@ pub fn make_report<Item: Key + Ordered + Owned + Copy, Group: Key + Owned>(
   take labels: Map<Group, Label>,
   take flows: List<Flow>,
 ) -> Report<Item, Group> {
+  claim identical(result.labels, old labels) and result.flows == old flows
+
   links = Set.of(flows.filter_map(flow => flow.link()))
   var report = Report<Item, Group> { labels, events: find_events(flows), flows }
   for item, to in after {

@@ -10,12 +10,14 @@ import ./lineage { Life, Lineage, Link }
 import ./matching { choose_labels }
 import ./options { Options }
 import ./report { Report, make_report }
+import ./terms { is_one_to_one, is_used, qualifies }
 
 pub type Tracker<Item: Key + Ordered + Owned + Copy> {
   // Each item's label as of the last run.
   pub readonly labels: Map<Item, Label>,
   pub readonly lineage: Lineage,
 }
+  claim every _, label in @labels { 1 <= Int(label) <= @lineage.label_count() }
 
 pub fn Tracker.new() -> Tracker<Item> { Tracker { labels: Map(), lineage: Lineage.new() } }
 
@@ -26,11 +28,45 @@ pub fn Tracker.advance<Item: Key + Ordered + Owned + Copy, Group: Key + Owned + 
   today: Grouping<Item, Group>,
   options: Options = Options {},
 ) -> Report<Item, Group> {
+  spec before = old @labels
+  spec used = (old @lineage).label_count()
+
+  // Each of today's groups gets a label, which each of its members then has.
+  claim every group: Group { result.labels.has(group) == is_used(today.group_of, group) }
+
+  claim every item: Item {
+    if today.group_of.get(item) is some(group) {
+      @labels.get(item) == result.labels.get(group)
+    } else {
+      not @labels.has(item)
+    }
+  }
+
+  // No two groups have the same label.
+  claim is_one_to_one(result.labels)
+
+  // A label is either brand new, or passes to a group that has the required shares.
+  claim every group, label in result.labels {
+    Int(label) > used or qualifies(before, today.group_of, label, group, options)
+  }
+
+  // A group that qualifies for a label only gets a new one if another group took that label.
+  claim every item, group in today.group_of {
+    if before.get(item) is some(label)
+        and qualifies(before, today.group_of, label, group, options) {
+      Int(result.labels[group]) <= used or is_used(result.labels, label)
+    }
+  }
+
+  // A label that nobody had in the last run is brand new, so a retired one can't come back.
+  claim @lineage.label_count() >= used
+  claim every _, label in @labels { Int(label) > used or is_used(before, label) }
+
   first_unused = Label(@lineage.label_count() + 1)
   labels = choose_labels(@labels, today.group_of, first_unused, options)
   after = relabeled(today.group_of, labels)
   flows = find_flows(@labels, after, options.link_share)
-  @lineage.record(labels.count((_, label) => label >= first_unused), flows)
+  @lineage.record(labels.values().max() else Label(0), flows)
   report = make_report(@labels, after, labels, flows)
   @labels = after
   report
@@ -40,6 +76,14 @@ fn relabeled<Item: Key + Owned + Copy, Group: Key + Owned>(
   group_of: Map<Item, Group>,
   labels: Map<Group, Label>,
 ) -> Map<Item, Label> {
+  claim every item: Item {
+    if group_of.get(item) is some(group) {
+      result.has(item) and result.get(item) == labels.get(group)
+    } else {
+      not result.has(item)
+    }
+  }
+
   var after = Map<Item, Label>()
   after.reserve(group_of.size)
   for item, group in group_of { after[item] = labels[group] }
