@@ -2,6 +2,7 @@
 import ./label { Label, label_of }
 import ./options { Share }
 import ./tally { sizes, tally }
+import ./terms { accounts_for, items_between }
 
 pub type FlowKind =
   | stayed   // The items kept their label.
@@ -25,8 +26,11 @@ pub fn find_flows<Item: Key + Owned + Copy>(
   after: Map<Item, Label>,
   link_share: Share,
 ) -> List<Flow> {
+  claim accounts_for(result, before, after)
+  claim every flow in result { (flow.kind == :stayed) == (flow.from == flow.to) }
+
   census = Census {
-    routes: tally(routes(before, after)),
+    routes: count_routes(before, after),
     old_sizes: sizes(before),
     new_sizes: sizes(after),
   }
@@ -38,24 +42,77 @@ pub fn find_flows<Item: Key + Owned + Copy>(
     kind: census.kind_of(route, link_share),
   })
 
+  prove every flow in flows { census.routes.get((flow.from, flow.to)) == flow.size }
+  prove every route, _ in census.routes {
+    any flow in flows { flow.from == route.0 and flow.to == route.1 }
+  }
+
+  prove every j in 0..flows.size {
+    every i in 0..j { flows[i].from != flows[j].from or flows[i].to != flows[j].to }
+  }
+
   flows.sort_by(flow => (flow.from else Label(0), flow.to else Label(0)))
   flows
 }
 
-// Returns one route for each item that's in either run.
-fn routes<Item: Key + Owned + Copy>(
+fn count_routes<Item: Key + Owned + Copy>(
+  before: Map<Item, Label>,
+  after: Map<Item, Label>,
+) -> Map<Route, Int> {
+  claim every route, size in result {
+    size >= 1 and size == items_between(before, after, route.0, route.1)
+  }
+
+  claim not result.has((none, none))
+  claim every item: Item {
+    if before.has(item) or after.has(item) {
+      result.has((label_of(before, item), label_of(after, item)))
+    }
+  }
+
+  present = after.map((item, label) => (label_of(before, item), some(label)))
+  gone = departures(before, after)
+  prove every route in present { route.1 is not none }
+  prove every route in gone { route.1 is none and route.0 is not none }
+  prove every route: Route {
+    if route.1 is not none {
+      present.count(it => it == route) == items_between(before, after, route.0, route.1)
+    }
+  }
+
+  prove every route: Route {
+    if route.1 is none {
+      gone.count(it => it == route) == items_between(before, after, route.0, route.1)
+    }
+  }
+
+  prove every item, label in after { present.has((label_of(before, item), some(label))) }
+  prove every item, label in before { after.has(item) or gone.has((some(label), none)) }
+  tally(present + gone)
+}
+
+// Returns a route for each item that has left.
+fn departures<Item: Key + Owned + Copy>(
   before: Map<Item, Label>,
   after: Map<Item, Label>,
 ) -> List<Route> {
-  var found: List<Route> = after.map((item, label) => (label_of(before, item), some(label)))
-  for item, label in before {
-    if not after.has(item) { found.push((label, none)) }
+  claim every route in result { route.0 is not none and route.1 is none }
+  claim every item, label in before { after.has(item) or result.has((some(label), none)) }
+  claim every from: Label? {
+    result.count(it => it == (from, none)) == items_between(before, after, from, none)
   }
 
-  found
+  var routes = List<Route>()
+  for item, label in before {
+    if not after.has(item) { routes.push((label, none)) }
+  }
+
+  routes
 }
 
 fn Census.kind_of(self, route: Route, link_share: Share) -> FlowKind {
+  claim (result == :stayed) == (route.0 is not none and route.0 == route.1)
+
   from = route.0 else return :joined
   to = route.1 else return :left
   if from == to { :stayed } else if @is_link(from, to, link_share) { :carried } else { :moved }

@@ -1,4 +1,5 @@
 // The terms that the claims are written in. The package's code uses none of them.
+import ./flows { Flow }
 import ./label { Label }
 import ./options { Options }
 
@@ -47,4 +48,38 @@ pub spec fn is_one_to_one<Group: Key + Owned + Copy>(labels: Map<Group, Label>) 
   every a, label in labels {
     every b, other in labels { a == b or label != other }
   }
+}
+
+// How many items had the label `from` and now have the label `to`, where none means absent.
+pub spec fn items_between<Item: Key + Owned + Copy>(
+  before: Map<Item, Label>,
+  after: Map<Item, Label>,
+  from: Label?,
+  to: Label?,
+) -> Int {
+  if to is none {
+    before.entry_list().count(entry => entry.value == from and not after.has(entry.key))
+  } else {
+    after.entry_list().count(entry => entry.value == to and before.get(entry.key) == from)
+  }
+}
+
+// Whether each item of either run belongs to exactly one flow, and each flow's size is the number
+// of items that belong to it.
+pub spec fn accounts_for<Item: Key + Owned + Copy>(
+  flows: [Flow],
+  before: Map<Item, Label>,
+  after: Map<Item, Label>,
+) -> Bool {
+  (every flow in flows {
+    flow.size >= 1 and flow.size == items_between(before, after, flow.from, flow.to)
+  })
+    and (every item: Item {
+      if before.has(item) or after.has(item) {
+        any flow in flows { flow.from == before.get(item) and flow.to == after.get(item) }
+      }
+    })
+    and every j in 0..flows.size {
+      every i in 0..j { flows[i].from != flows[j].from or flows[i].to != flows[j].to }
+    }
 }

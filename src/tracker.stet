@@ -10,7 +10,7 @@ import ./lineage { Life, Lineage, Link }
 import ./matching { choose_labels }
 import ./options { Options }
 import ./report { Report, make_report }
-import ./terms { is_one_to_one, is_used, qualifies }
+import ./terms { accounts_for, is_one_to_one, is_used, qualifies }
 
 pub type Tracker<Item: Key + Ordered + Owned + Copy> {
   // Each item's label as of the last run.
@@ -61,6 +61,10 @@ pub fn Tracker.advance<Item: Key + Ordered + Owned + Copy, Group: Key + Owned + 
   // A label that nobody had in the last run is brand new, so a retired one can't come back.
   claim @lineage.label_count() >= used
   claim every _, label in @labels { Int(label) > used or is_used(before, label) }
+
+  // The flows count every item once.
+  claim accounts_for(result.flows, before, @labels)
+  claim every flow in result.flows { (flow.kind == :stayed) == (flow.from == flow.to) }
 
   first_unused = Label(@lineage.label_count() + 1)
   labels = choose_labels(@labels, today.group_of, first_unused, options)
