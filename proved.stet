@@ -38,7 +38,7 @@ pub fn advance_renumbered(
   spec before = old tracker.labels
   proved require same_groups(tracker.labels, today.group_of)
   claim every item: Text { tracker.labels.get(item) == before.get(item) }
-  claim result.is_unchanged()
+  claim result.is_unchanged() and result.moved.is_empty() and result.carried.is_empty()
 
   spec used = tracker.lineage.label_count()
   report = tracker.advance(today, options)

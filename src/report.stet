@@ -2,6 +2,7 @@
 import ./events { Event, find_events }
 import ./flows { Flow }
 import ./label { Label }
+import ./terms { really_changed }
 
 pub data Move<Item: Owned> { item: Item, from: Label, to: Label }
 pub data Member<Item: Owned> { item: Item, label: Label }
@@ -31,10 +32,16 @@ pub fn make_report<Item: Key + Ordered + Owned + Copy, Group: Key + Owned>(
   take flows: List<Flow>,
 ) -> Report<Item, Group> {
   claim identical(result.labels, old labels) and result.flows == old flows
+  claim really_changed(result.moved, before, after)
+    and really_changed(result.carried, before, after)
 
   links = Set.of(flows.filter_map(flow => flow.link()))
   var report = Report<Item, Group> { labels, events: find_events(flows), flows }
   for item, to in after {
+    // Stating these makes the proof several times quicker.
+    invariant really_changed(report.moved, before, after)
+    invariant really_changed(report.carried, before, after)
+
     match before.get(item) {
       none => report.joined.push(Member { item, label: to })
       some(from) if from == to => {}

@@ -2,6 +2,7 @@
 import ./flows { Flow }
 import ./label { Label }
 import ./options { Options }
+import ./report { Move }
 
 // How many items are in this group, or have this label.
 pub spec fn size_of<Item: Key + Owned + Copy, Name: Key + Owned + Copy>(
@@ -82,4 +83,15 @@ pub spec fn accounts_for<Item: Key + Owned + Copy>(
     and every j in 0..flows.size {
       every i in 0..j { flows[i].from != flows[j].from or flows[i].to != flows[j].to }
     }
+}
+
+// Whether each of these items had the one label, and now has the other, which is different.
+pub spec fn really_changed<Item: Key + Owned + Copy>(
+  moves: [Move<Item>],
+  before: Map<Item, Label>,
+  after: Map<Item, Label>,
+) -> Bool {
+  every move in moves {
+    before.get(move.item) == move.from and after.get(move.item) == move.to and move.from != move.to
+  }
 }

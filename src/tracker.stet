@@ -10,7 +10,7 @@ import ./lineage { Life, Lineage, Link }
 import ./matching { choose_labels }
 import ./options { Options }
 import ./report { Report, make_report }
-import ./terms { accounts_for, is_one_to_one, is_used, qualifies }
+import ./terms { accounts_for, is_one_to_one, is_used, qualifies, really_changed }
 
 pub type Tracker<Item: Key + Ordered + Owned + Copy> {
   // Each item's label as of the last run.
@@ -65,6 +65,10 @@ pub fn Tracker.advance<Item: Key + Ordered + Owned + Copy, Group: Key + Owned + 
   // The flows count every item once.
   claim accounts_for(result.flows, before, @labels)
   claim every flow in result.flows { (flow.kind == :stayed) == (flow.from == flow.to) }
+
+  // An item is only listed as moved or carried if its label changed, and with its true labels.
+  claim really_changed(result.moved, before, @labels)
+  claim really_changed(result.carried, before, @labels)
 
   first_unused = Label(@lineage.label_count() + 1)
   labels = choose_labels(@labels, today.group_of, first_unused, options)
