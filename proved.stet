@@ -13,13 +13,7 @@ pub fn advance_many(
     Int(label) <= (old tracker).lineage.label_count() and not is_used((old tracker).labels, label)
   claim if is_retired { not is_used(tracker.labels, label) }
 
-  for (today, options) in runs {
-    invariant if is_retired {
-      Int(label) <= tracker.lineage.label_count() and not is_used(tracker.labels, label)
-    }
-
-    _ = tracker.advance(today, options)
-  }
+  for (today, options) in runs { _ = tracker.advance(today, options) }
 }
 
 // Whether both have the same items, and any two items are together in both or in neither.
@@ -46,7 +40,6 @@ pub fn advance_renumbered(
     keeps_label(before, today.group_of, report.labels, used, options, item)
   }
 
-  prove every item: Text { tracker.labels.get(item) == before.get(item) }
   prove every flow in report.flows { flow.from == flow.to } by {
     only_stays(before, tracker.labels, flow.from, flow.to)
   }
@@ -81,24 +74,6 @@ proof fn keeps_label(
   claim labels[today[item]] == before[item]
 
   qualifies_for_own(before, today, options, item)
-  prove every group, label in labels {
-    if Int(label) <= used { (group == today[item]) == (label == before[item]) }
-  } by {
-    shares_only_own(before, today, item, label, group)
-  }
-}
-
-proof fn shares_only_own(
-  before: Map<Text, Label>,
-  today: Map<Text, Int>,
-  item: Text,
-  label: Label,
-  group: Int,
-) {
-  require same_groups(before, today), today.has(item)
-  claim if shared_by(before, today, label, group) >= 1 {
-    (group == today[item]) == (label == before[item])
-  }
 }
 
 proof fn qualifies_for_own(
@@ -113,9 +88,10 @@ proof fn qualifies_for_own(
   (label, group) = (before[item], today[item])
   old_members = before.entry_list().filter(entry => entry.value == label)
   new_members = today.entry_list().filter(entry => entry.value == group)
+
+  // All of the group had the label, and the label had no more members than that, so both shares
+  // are 1.
   prove shared_by(before, today, label, group) == size_of(today, group)
-  prove size_of(today, group) >= 1
   prove every entry in old_members { today.get(entry.key) == group }
   pigeonhole(old_members, entry => entry.key, new_members.map(entry => entry.key))
-  prove size_of(before, label) <= size_of(today, group)
 }

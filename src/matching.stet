@@ -50,10 +50,7 @@ pub fn choose_labels<Item: Key + Ordered + Owned + Copy, Group: Key + Owned + Co
 
   var unlabeled = least.keys().filter(group => not labels.has(group))
   unlabeled.sort_by(group => least[group])
-  prove every group, _ in least { labels.has(group) or unlabeled.has(group) }
   prove every group in unlabeled { least.has(group) and not labels.has(group) }
-  prove every group, label in labels { qualifies(before, today, label, group, options) }
-  prove every group, label in labels { least.has(group) and label < first_unused }
   spec passed = labels
   prove every item, group in today {
     if before.get(item) is some(label) and qualifies(before, today, label, group, options) {
@@ -161,12 +158,9 @@ fn pass_labels<Group: Key + Owned + Copy>(candidates: [Overlap<Group>]) -> Map<G
   claim every it in candidates { result.has(it.group) or is_used(result, it.label) }
 
   var labels = Map<Group, Label>(), passed = Set<Label>()
-  for at, candidate in candidates {
-    invariant is_one_to_one(labels)
+  for candidate in candidates {
     invariant every _, label in labels { passed.has(label) }
     invariant every label in passed { is_used(labels, label) }
-
-    invariant every it in candidates[..at] { labels.has(it.group) or passed.has(it.label) }
 
     if labels.has(candidate.group) or passed.has(candidate.label) { continue }
     labels[candidate.group] = candidate.label
@@ -192,7 +186,6 @@ fn add_new_labels<Group: Key + Owned + Copy>(
   }
 
   for index, next in groups {
-    invariant is_one_to_one(labels)
     invariant every _, label in labels { Int(label) < Int(first_unused) + index }
     invariant every group: Group {
       if groups[..index].has(group) {

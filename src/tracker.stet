@@ -75,6 +75,10 @@ pub fn Tracker.advance<Item: Key + Ordered + Owned + Copy, Group: Key + Owned + 
   after = relabeled(today.group_of, labels)
   flows = find_flows(@labels, after, options.link_share)
   @lineage.record(labels.values().max() else Label(0), flows)
+
+  // The lineage now counts every label in use, so the next run's new labels are past them all.
+  prove every _, label in labels { 1 <= Int(label) <= @lineage.label_count() }
+
   report = make_report(@labels, after, labels, flows)
   @labels = after
   report
