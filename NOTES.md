@@ -6,6 +6,11 @@
   and a caller can set either one.
 - **Are the items really the same each night?** Customers come and go, so an item may be in just one
   of the two groupings. It's reported as having joined or left, and counts toward its group's size.
+- **What if one group simply becomes another, but shares too little to keep the label?** None of the
+  spec's five outcomes fits, since "dissolved" and "appeared" would break the lineage and report its
+  items as moved. It's a sixth event, `replaced`.
+- **Is one item leaving a large group to be alone a split?** It is here, as duplicate clusters need,
+  and a lone item that joins a group is a merge. Such an item is listed as carried, and not as moved.
 
 ## Rules that must always hold
 1. If my groups only got new numbers, I'm told that nothing changed, and every label stays put.
@@ -16,3 +21,19 @@
 6. An item is only reported as moved if it changed sides, and not because its group split or merged,
    or because other items joined or left.
 7. My results don't depend on how the groups are numbered, or on the order of my rows.
+
+## Other rules
+- Labels and runs count from 1. A run's new labels are given out in the order of the groups' least
+  items.
+- On the first run every group appears, and every item joins.
+- A group that dissolves and later comes back gets a new label, with no link to the old one.
+- A group that keeps its label through a split or a merge is in that event, and isn't also reported
+  as having continued.
+- Items that go between two groups that both keep their labels have moved, however many they are.
+- A repeated row is ignored, and a list with no members isn't a group.
+- A share is from 0 to 1. Even at 0, the groups need one member in common.
+- Lists of items are sorted by item, and flows by their old and then their new label. Events come in
+  the order of the old labels, followed by merges and appearances in the order of the new ones.
+- The lineage follows groups and not items, and only forward or only backward in time. If A merges
+  into B after C split off B, then C doesn't come from A.
+- Following a label that was never given out fails with `UnknownLabel`.

@@ -1,4 +1,110 @@
 # regroup
 
-Compares two groupings of the same items, names the splits, merges and continuations, and carries
-stable labels from the old groups to the new.
+Customer segments and duplicate clusters come back from each night's job with arbitrary new numbers.
+This Stet package compares tonight's groups with last night's. It gives each group a lasting label,
+names the splits, merges and continuations, lists the items that really moved, and keeps a lineage
+that you can follow over many runs.
+
+Add it to your project with `stet add PATH/TO/regroup local/regroup`. With `may edit segments.json`
+under its limits in package.stet, a nightly job looks like this:
+
+```stet
+import io
+import json
+import local/regroup { Grouping, Tracker }
+
+fn load() -> Tracker<Text> {
+  saved = io.read("segments.json") catch io.Error { reason: :missing, .. } { return Tracker.new() }
+  json.decode<Tracker<Text>>(saved)
+}
+
+fn main() {
+  // Each row is an item, and its group in tonight's results.
+  rows: List<(Text, Int)> = [("ann", 7), ("bo", 7), ("cy", 3)]
+
+  var tracker = load()
+  report = tracker.advance(Grouping.of_rows(rows))
+  io.save("segments.json", json.encode(tracker))
+
+  for group, label in report.labels { Console.print("group {group} has label {label}") }
+  for event in report.events { Console.print("{event}") }
+  for move in report.moved { Console.print("{move.item} moved from {move.from} to {move.to}") }
+}
+```
+
+Save the tracker before you publish its labels, and let only one job use it at a time. If a night's
+input looks wrong, don't save: an empty one retires every label for good. demo/main.stet follows some
+segments over four nights.
+
+## The calls
+
+Items can be any keys that have an order, such as texts or numbers, and group names can be any keys.
+
+| Call | What it does |
+|-|-|
+| `Grouping.of_rows(rows)`, `of_lists(groups)`, `of_map(map)`, or `new()` and `add(item, group)` | Makes a run's input. It fails with `InTwoGroups` if an item is in two groups. |
+| `tracker.advance(today, options)` | Compares `today` with the last run, records it, and returns a Report. |
+| `regroup.compare(yesterday, today, options)` | Compares two groupings with no history. It returns `old_labels` and a `report`. |
+| `tracker.labels` | Each item's label as of the last run. `Int(label)` is its number. |
+| `tracker.lineage.life(label)` | The label's first run, the run that retired it, and its links to parents and children. |
+| `tracker.lineage.ancestors(label)`, `descendants(label, as_of_run)` | The labels that it comes from or went into, through any number of runs. |
+| `tracker.lineage.successors(label, as_of_run)` | The current labels that an old group ended up in. |
+
+| A Report's | Holds |
+|-|-|
+| `labels` | The label for each of today's groups |
+| `events` | `continued`, `split`, `merged`, `replaced`, `appeared` and `dissolved`, with their labels |
+| `flows` | How many items went from each label to each label, or joined or left |
+| `moved` | The items that switched sides |
+| `carried` | The items whose label only changed because their group split, merged or was replaced |
+| `joined`, `left` | The items that are in just one of the two runs |
+| `is_unchanged()` | Whether the groups are the same, apart from their names |
+
+`options` and `as_of_run` can be left out. A tracker can be saved as JSON or as bytes.
+
+## How it decides
+
+**Labels.** A new group qualifies for an old label if the members that they share are at least half
+of the old group (`old_share`), and at least half of the new one (`new_share`). The largest overlap
+goes first. A tie goes to the pair with the fewest other members, then to the older label, and then
+to the group whose least item is smaller. A group that inherits no label gets one that has never been
+used. To let a group keep its label however much it grows, pass
+`Options { new_share: Share(0, 1) }`.
+
+**Links.** An old group and a new one that share an item are linked if any of these is true, where
+"half" is `link_share`:
+- The label passed from one to the other.
+- The old label retired, and the new group took at least half of its members.
+- The new group has a new label, and at least half of its members came from the old group.
+- The one retired and the other is new, and they share at least half of each other's members, not
+  counting items that joined or left.
+
+**Events.** An old group with several links *split*, and a new one with several *merged*. With no
+links, an old group *dissolved* and a new one *appeared*. If two groups are linked only to each other,
+the group *continued* when the label passed, and otherwise was *replaced*. An item whose label changed
+was *carried* if it went along a link, and otherwise it *moved*.
+
+## What's proved
+
+These are proved of `Tracker.advance`, for text items and numbered groups, and for all options:
+- If the groups were only renumbered, every item keeps its label, the report says that it's
+  unchanged, and no item is listed as moved or carried.
+- Every group gets a label, and no two get the same one.
+- An old label only passes to a group that has both required shares. A group that has them only gets
+  a new label if another group took the old one.
+- Once no item has a label, that label never comes back in a later run of the same tracker.
+- Every item of either run belongs to exactly one flow, and each flow's size is right.
+- An item that's listed as moved or carried did change its label, from and to the ones given.
+
+The rest is only tested, mostly against a plain model: which group wins a contested label, the events,
+that the lists of items are complete, whether an item moved or was carried, that the order of the rows
+and the groups' names make no difference, the lineage, building a grouping from rows or lists, and
+that saving and loading lose nothing. A saved tracker is checked as it's loaded, and is refused if its
+labels, members and runs contradict each other. Indexes and sums are checked at run time.
+
+## Size
+
+Everything is held in memory. A run of a million text items took 1 to 5 seconds and under 500 MB,
+with the most for many small groups that all changed, and ten million took 12 to 67 seconds and
+under 5 GB (bench/main.stet). The lineage keeps every label and link, so it grows with the amount of
+change.
