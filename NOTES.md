@@ -1,16 +1,24 @@
 # Notes
 
 ## Open questions about the spec
+- **May items that join or leave decide which group keeps a label?** They do, since they count toward
+  a group's size, and that's the one way in which they can still bear on rule 6. (A letter is an item,
+  and a word is a group.) From `abcd efghi` to `ab cdef ghi`, `cdef` is a new group and nobody moves.
+  If x, y and z also join `ab`, then `cdef` keeps the first label, so e and f went between two groups
+  that carry on, and have moved. They did change sides, but it's only called a move because of x, y
+  and z. Leaving such items out of a label's shares would end this, but would weaken rule 3.
 - **Whose members?** "Must share the required fraction of its members" could mean the old group's or
   the new group's, and no fraction is given. Both are required, at least half of each by default,
   and a caller can set either one.
 - **Are the items really the same each night?** Customers come and go, so an item may be in just one
-  of the two groupings. It's reported as having joined or left, and counts toward its group's size.
+  of the two groupings. It's reported as having joined or left. It counts toward its group's size
+  when a label is passed, but not when groups are linked.
 - **What if one group simply becomes another, but shares too little to keep the label?** None of the
   spec's five outcomes fits, since "dissolved" and "appeared" would break the lineage and report its
   items as moved. It's a sixth event, `replaced`.
 - **Is one item leaving a large group to be alone a split?** It is here, as duplicate clusters need,
   and a lone item that joins a group is a merge. Such an item is listed as carried, and not as moved.
+  By rule 6, that's so even if any number of newcomers join it, or its old companions all left.
 
 ## Rules that must always hold
 1. If my groups only got new numbers, I'm told that nothing changed, and every label stays put.

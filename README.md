@@ -72,12 +72,11 @@ used. To let a group keep its label however much it grows, pass
 `Options { new_share: Share(0, 1) }`.
 
 **Links.** An old group and a new one that share an item are linked if any of these is true, where
-"half" is `link_share`:
+"half" is `link_share`, and items that joined or left aren't counted as members:
 - The label passed from one to the other.
 - The old label retired, and the new group took at least half of its members.
 - The new group has a new label, and at least half of its members came from the old group.
-- The one retired and the other is new, and they share at least half of each other's members, not
-  counting items that joined or left.
+- The one retired and the other is new, and they have both of the shares that a label needs.
 
 **Events.** An old group with several links *split*, and a new one with several *merged*. With no
 links, an old group *dissolved* and a new one *appeared*. If two groups are linked only to each other,

@@ -23,6 +23,32 @@ test "each item that changed is listed once, with the reason" {
   expect report.left == [Member { item: 'z', label: Label(2) }]
 }
 
+test "a split is still a split when others join one of its parts" {
+  report = compare(grouped("abcdef"), grouped(each("abcd ef", "abcd efxyz"))).report
+  expect report.events == [:split(Label(1), [Label(1), Label(2)])]
+  expect report.moved.is_empty() and report.carried.map(move => move.item) == ['e', 'f']
+}
+
+test "a merge is still a merge when others leave one of its parts" {
+  report = compare(grouped("abcdxy efghi"), grouped(each("abcdxyefghi", "abcdxyef"))).report
+  expect report.events == [:merged([Label(1), Label(2)], Label(1))]
+  expect report.moved.is_empty()
+}
+
+test "a group that only loses its label to newcomers hasn't moved, whatever the link share" {
+  strict = Options { link_share: Share(1, 1) }
+  report = compare(grouped("abc defg"), grouped(each("abg cdef", "abg cdefxyz")), strict).report
+  expect report.moved.map(move => move.item) == ['c', 'g']
+}
+
+test "newcomers can decide which group keeps a label, and so who has moved" {
+  // This is the open question about rule 6 in NOTES.md.
+  expect compare(grouped("abcd efghi"), grouped("ab cdef ghi")).report.moved.is_empty()
+  report = compare(grouped("abcd efghi"), grouped("abxyz cdef ghi")).report
+  expect report.labels[1] == Label(1) and report.labels[2] == Label(2)
+  expect report.moved.map(move => move.item) == ['e', 'f']
+}
+
 test "a retired label isn't reused, even if its group comes back" {
   var tracker = Tracker<Char>.new()
   expect tracker.advance(grouped("ab cd")).labels[1] == Label(2)

@@ -3,7 +3,7 @@ import ./options { Options }
 import ./sketch { with_labels }
 
 fn events(before: Str, after: Str) -> Text {
-  flows = find_flows(with_labels(before), with_labels(after), Options {}.link_share)
+  flows = find_flows(with_labels(before), with_labels(after), Options {})
   find_events(flows).map(event => "{event}").join("; ")
 }
 
@@ -25,8 +25,14 @@ test "a part of a split can merge" {
   expect events("1abcdefg 2hi", "1abcd 3efghi") == "1 split into 1, 3; 1, 2 merged into 3"
 }
 
-test "a group of newcomers appears, even with a stray from another" {
-  expect events("1abc", "1ab 2cxy") == "1 continued; 2 appeared"
+test "a group appears when it's all newcomers, or strays from many others" {
+  expect events("1abc", "1abc 2xy") == "1 continued; 2 appeared"
+  expect events("1ax 2by 3cz", "1a 2b 3c 4xyz")
+    == "1 continued; 2 continued; 3 continued; 4 appeared"
+}
+
+test "an item that goes off by itself is a split, even if newcomers join it" {
+  expect events("1abc", each("1ab 2c", "1ab 2cxy")) == "1 split into 1, 2"
 }
 
 test "a group dissolves when it scatters or leaves" {

@@ -1,6 +1,6 @@
 // Counts the items that went from each label to each other one, and says why they did.
 import ./label { Label, label_of }
-import ./options { Share }
+import ./options { Options }
 import ./tally { sizes, tally }
 import ./terms { accounts_for, items_between }
 
@@ -24,7 +24,7 @@ type Census { routes: Map<Route, Int>, old_sizes: Map<Label, Int>, new_sizes: Ma
 pub fn find_flows<Item: Key + Owned + Copy>(
   before: Map<Item, Label>,
   after: Map<Item, Label>,
-  link_share: Share,
+  options: Options,
 ) -> List<Flow> {
   claim accounts_for(result, before, after)
   claim every flow in result { (flow.kind == :stayed) == (flow.from == flow.to) }
@@ -39,7 +39,7 @@ pub fn find_flows<Item: Key + Owned + Copy>(
     from: route.0,
     to: route.1,
     size,
-    kind: census.kind_of(route, link_share),
+    kind: census.kind_of(route, options),
   })
 
   prove every flow in flows { census.routes.get((flow.from, flow.to)) == flow.size }
@@ -110,27 +110,33 @@ fn departures<Item: Key + Owned + Copy>(
   routes
 }
 
-fn Census.kind_of(self, route: Route, link_share: Share) -> FlowKind {
+fn Census.kind_of(self, route: Route, options: Options) -> FlowKind {
   claim (result == :stayed) == (route.0 is not none and route.0 == route.1)
 
   from = route.0 else return :joined
   to = route.1 else return :left
-  if from == to { :stayed } else if @is_link(from, to, link_share) { :carried } else { :moved }
+  if from == to { :stayed } else if @is_link(from, to, options) { :carried } else { :moved }
 }
 
 // Whether the items between two labels went as a group. Between two groups that both carry on they
 // never did, however many they are.
-fn Census.is_link(self, from: Label, to: Label, share: Share) -> Bool {
-  size = @routes[(from, to)]
+fn Census.is_link(self, from: Label, to: Label, options: Options) -> Bool {
   ends = not @new_sizes.has(from)
   starts = not @old_sizes.has(to)
-  if ends and share.is_met(size, @old_sizes[from]) { return true }
-  if starts and share.is_met(size, @new_sizes[to]) { return true }
+  if not ends and not starts { return false }
 
-  // Items that stuck together haven't moved, even if many others left and joined around them.
+  // Items that left or joined aren't counted, or they'd turn a split or a merge into moves.
+  size = @routes[(from, to)]
   remaining = @old_sizes[from] - (@routes.get((from, none)) else 0)
   returning = @new_sizes[to] - (@routes.get((none, to)) else 0)
-  ends and starts and share.is_met(size, remaining) and share.is_met(size, returning)
+  if ends and options.link_share.is_met(size, remaining) { return true }
+  if starts and options.link_share.is_met(size, returning) { return true }
+
+  // But for those items, the one group would have qualified for the other's label.
+  ends
+    and starts
+    and options.old_share.is_met(size, remaining)
+    and options.new_share.is_met(size, returning)
 }
 
 // The two labels that this flow links, if its items went as a group.

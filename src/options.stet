@@ -37,6 +37,7 @@ pub data Options {
   // and in which those members are at least this share.
   new_share: Share = half,
   // A group that ends is linked to each group that took at least this share of its members, and one
-  // that starts is linked to each group that supplied it. Links are what make splits and merges.
+  // that starts is linked to each group that supplied it, not counting items that left or joined.
+  // Links are what make splits and merges.
   link_share: Share = half,
 }

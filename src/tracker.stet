@@ -73,7 +73,7 @@ pub fn Tracker.advance<Item: Key + Ordered + Owned + Copy, Group: Key + Owned + 
   first_unused = Label(@lineage.label_count() + 1)
   labels = choose_labels(@labels, today.group_of, first_unused, options)
   after = relabeled(today.group_of, labels)
-  flows = find_flows(@labels, after, options.link_share)
+  flows = find_flows(@labels, after, options)
   @lineage.record(labels.values().max() else Label(0), flows)
 
   // The lineage now counts every label in use, so the next run's new labels are past them all.

@@ -29,7 +29,7 @@ fn check_history(nights: [Night], options: Options) {
       expect report.labels.get(group) == label and tracker.labels.get(item) == label
     }
 
-    check_report(report, Step { before, after, link_share: options.link_share }, night.size)
+    check_report(report, Step { before, after, options }, night.size)
     for group in after { used = max(used, Int(group.label)) }
     before = after
   }

@@ -43,7 +43,7 @@ fn best_pair(offered: [Group], waiting: [Set<Int>], options: Options) -> (Int, I
 }
 
 // Two runs' groups, each in the order of their labels.
-pub data Step { before: List<Group>, after: List<Group>, link_share: Share }
+pub data Step { before: List<Group>, after: List<Group>, options: Options }
 
 fn everyone(groups: [Group]) -> Set<Int> { Set.of(groups.flat_map(group => group.members.keys())) }
 
@@ -51,13 +51,15 @@ fn Step.is_linked(self, from: Group, to: Group) -> Bool {
   both = shared(from.members, to.members)
   ends = @after.all(group => group.label != from.label)
   starts = @before.all(group => group.label != to.label)
-  stuck_together = reaches(@link_share, both, shared(from.members, everyone(@after)))
-    and reaches(@link_share, both, shared(to.members, everyone(@before)))
+  (remaining, returning) =
+    (shared(from.members, everyone(@after)), shared(to.members, everyone(@before)))
+  would_inherit =
+    reaches(@options.old_share, both, remaining) and reaches(@options.new_share, both, returning)
   both > 0
     and (from.label == to.label
-      or (ends and reaches(@link_share, both, from.members.size))
-      or (starts and reaches(@link_share, both, to.members.size))
-      or (ends and starts and stuck_together))
+      or (ends and reaches(@options.link_share, both, remaining))
+      or (starts and reaches(@options.link_share, both, returning))
+      or (ends and starts and would_inherit))
 }
 
 fn Step.children(self, from: Group) -> List<Group> { @after.filter(to => @is_linked(from, to)) }

@@ -1,6 +1,6 @@
 // The rules in NOTES.md, as a user would check them, with no model of how labels are chosen.
 import random
-import regroup { Grouping, Label, Tracker }
+import regroup { Grouping, Label, Options, Report, Tracker }
 import ./histories { Night, grouping, random_nights, random_options, rows }
 
 // The same groups, under other names and in another order.
@@ -51,6 +51,55 @@ test "nobody moves when groups only split, or only merge" (seed: u32) {
   for divisor in [1, 3, 12, 2, 1, 12, 1] {
     night: Night = fine.map(group => some(group / divisor))
     expect tracker.advance(grouping(night), random_options(edit rng)).moved.is_empty()
+  }
+}
+
+test "nobody moves when groups split and merge while others join and leave" (seed: u32) {
+  var rng = random.new(seed), tracker = Tracker<Int>.new()
+  fine = List.filled_by(40, _ => rng.below(12))
+  for _ in 0..8 {
+    // Each family of four small groups is whole, in halves or in quarters.
+    divisors = List.filled_by(3, _ => 1 << rng.below(3))
+    night: Night = fine.map(group => {
+      if rng.below(2) == 0 { none } else { some(group - group % divisors[group / 4]) }
+    })
+
+    expect tracker.advance(grouping(night), random_options(edit rng)).moved.is_empty()
+  }
+}
+
+// The night without the items that the other one lacks.
+fn common_part(night: Night, other: Night) -> Night {
+  List.filled_by(night.size, item => if other[item] is none { none } else { night[item] })
+}
+
+// Returns the second night's report, and the group that each of the first night's passed its label
+// to.
+fn two_nights(
+  first: Night,
+  second: Night,
+  options: Options,
+) -> (Report<Int, Int>, Set<(Int, Int)>) {
+  var tracker = Tracker<Int>.new()
+  old_groups = Map.of_pairs(tracker.advance(grouping(first)).labels.map((name, it) => (it, name)))
+  report = tracker.advance(grouping(second), options)
+  (report, Set.of(report.labels.filter_map((name, label) => (try old_groups.get(label), name))))
+}
+
+test "whoever moved would also have moved if nobody had joined or left" (seed: u32) {
+  var rng = random.new(seed)
+  for _ in 0..20 {
+    first: Night = List.filled_by(12, _ => if rng.below(4) == 0 { none } else { rng.below(3) })
+    second: Night = List.filled_by(12, _ => if rng.below(4) == 0 { none } else { rng.below(3) })
+    options = random_options(edit rng)
+    (report, heirs) = two_nights(first, second, options)
+    (quiet, quiet_heirs) =
+      two_nights(common_part(first, second), common_part(second, first), options)
+
+    // They may cost a group its label. If they hand it to another group, see NOTES.md.
+    if quiet_heirs.has_all(heirs) {
+      expect report.moved.all(move => quiet.moved.any(it => it.item == move.item))
+    }
   }
 }
 
