@@ -49,6 +49,22 @@ test "newcomers can decide which group keeps a label, and so who has moved" {
   expect report.moved.map(move => move.item) == ['e', 'f']
 }
 
+test "compare uses each of its options" {
+  (yesterday, today) = (grouped("abc defg"), grouped("ab cdef g"))
+  events = compare(yesterday, today).report.events
+  expect events == [:continued(Label(1)), :split(Label(2), [Label(2), Label(3)])]
+
+  most = Share(4, 5)
+  expect compare(yesterday, today, Options { old_share: most }).report.labels.values().sorted()
+    == [Label(3), Label(4), Label(5)]
+  expect compare(yesterday, today, Options { new_share: most }).report.labels.values().sorted()
+    == [Label(1), Label(3), Label(4)]
+
+  (scattered, gathered) = (grouped("ax by cz"), grouped("a b c xyz"))
+  expect compare(scattered, gathered).report.moved.size == 3
+  expect compare(scattered, gathered, Options { link_share: Share(1, 3) }).report.moved.is_empty()
+}
+
 test "a retired label isn't reused, even if its group comes back" {
   var tracker = Tracker<Char>.new()
   expect tracker.advance(grouped("ab cd")).labels[1] == Label(2)

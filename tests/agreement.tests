@@ -16,6 +16,18 @@ test "it agrees with the model over many nights" (seed: u32) {
   check_history(random_nights(edit rng), random_options(edit rng))
 }
 
+test "compare gives the first two reports of a new tracker" (seed: u32) {
+  var rng = random.new(seed)
+  nights = random_nights(edit rng)
+  for night in nights {
+    (yesterday, today, options) = (grouping(nights[0]), grouping(night), random_options(edit rng))
+    comparison = regroup.compare(yesterday, today, options)
+    var tracker = Tracker<Int>.new()
+    expect comparison.old_labels == tracker.advance(yesterday).labels
+    expect comparison.report == tracker.advance(today, options)
+  }
+}
+
 fn check_history(nights: [Night], options: Options) {
   var tracker = Tracker<Int>.new(), before = List<Group>(), used = 0
   for night in nights {
