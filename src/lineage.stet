@@ -69,24 +69,31 @@ internal fn Lineage.restore(run_count: Size, take lives: List<Life>, links: [Lin
 
   // No tracker lives this long, and a damaged count near the type's limit would overflow later.
   if run_count > 1 << 48 { return none }
-  for life in lives {
-    if not 1 <= life.first_run <= run_count { return none }
+  for index, life in lives {
+    earliest = if index == 0 { 1 } else { lives[index - 1].first_run }
+    if not earliest <= life.first_run <= run_count { return none }
     if life.retired_in is some(run) and not life.first_run < run <= run_count { return none }
   }
 
-  var lineage = Lineage { run_count, lives }, last_run = 1
+  var lineage = Lineage { run_count, lives }, last_run = 1, seen = Set<(Int, Label, Label)>()
   for link in links {
-    if not last_run <= link.run <= run_count or link.size < 1 or link.from == link.to {
-      return none
-    }
-
-    if not (try lineage.life(link.from)).includes(link.run - 1) { return none }
-    if not (try lineage.life(link.to)).includes(link.run) { return none }
+    if not last_run <= link.run <= run_count or not lineage.allows(link) { return none }
+    if not seen.add((link.run, link.from, link.to)) { return none }
     lineage.add_link(link)
     last_run = link.run
   }
 
   lineage
+}
+
+// Whether a run could have made this link. It never links two labels that both carry on through it.
+fn Lineage.allows(self, link: Link) -> Bool {
+  from = @life(link.from) else return false
+  to = @life(link.to) else return false
+  link.size >= 1
+    and from.includes(link.run - 1)
+    and to.includes(link.run)
+    and not (from.includes(link.run) and to.includes(link.run - 1))
 }
 
 pub data UnknownLabel { label: Label }

@@ -48,6 +48,15 @@ pub Tracker<Item: Key + Ordered + Owned + Copy> is StandIn {
       }
     }
 
-    Tracker { labels, lineage: try Lineage.restore(saved.run_count, lives, saved.links) }
+    lineage = try Lineage.restore(saved.run_count, lives, saved.links)
+
+    // The items that the last run carried to a label can't have gone anywhere since.
+    for index, life in lineage.lives {
+      carried =
+        life.parents.sum(link => if link.run == saved.run_count { i128(link.size) } else { 0 })
+      if carried > saved.labels[index].members.size { return none }
+    }
+
+    Tracker { labels, lineage }
   }
 }

@@ -56,7 +56,62 @@ test "a file that contradicts itself is refused" {
     (`"from":2`, `"from":9`),
     (`"from":2,"to":1`, `"from":1,"to":2`),
     (`"size":1`, `"size":0`),
+    (`"size":1`, `"size":4`),
+    (`"size":1`, `"size":9223372036854775807`),
   )
   expect saved.contains(good)
   expect json.decode<Tracker<Text>>(saved.replace(good, bad)) fails json.Error { .. }
+}
+
+// In run 2, label 3 split off label 1. Label 2 has had nothing to do with either.
+const longer =
+  `{"run_count":3,"label_count":3,"labels":[{"label":1,"first_run":1,"members":["a","b"]},`
+    + `{"label":2,"first_run":1,"members":["x"]},{"label":3,"first_run":2,"members":["c"]}],`
+    + `"links":[{"run":2,"from":1,"to":3,"size":2}]}`
+
+test "an earlier run's link can be larger than its label is now" {
+  var tracker = Tracker<Text>.new()
+  _ = tracker.advance(Grouping.of_lists<Text>([["a", "b", "c", "d"], ["x"]]))
+  _ = tracker.advance(Grouping.of_lists<Text>([["a", "b"], ["x"], ["c", "d"]]))
+  _ = tracker.advance(Grouping.of_lists<Text>([["a", "b"], ["x"], ["c"]]))
+  expect json.encode(tracker) == longer
+  expect json.decode<Tracker<Text>>(longer).lineage.lives == tracker.lineage.lives
+}
+
+test "a file with a history that no runs could make is refused" {
+  (good, bad) = each(
+    // A link is given twice, with any size, and with or without another in between.
+    (`"size":2}`, `"size":2},{"run":2,"from":1,"to":3,"size":2}`),
+    (`"size":2}`, `"size":2},{"run":2,"from":1,"to":3,"size":1}`),
+    (
+      `"size":2}`,
+      `"size":2},{"run":2,"from":2,"to":3,"size":1},{"run":2,"from":1,"to":3,"size":2}`,
+    ),
+    // Both of a link's labels were in use before and after its run.
+    (`"to":3`, `"to":2`),
+    (`"run":2,"from":1,"to":3,"size":2`, `"run":3,"from":1,"to":3,"size":1`),
+    // A label's first run is later than that of a higher one.
+    (`"label":2,"first_run":1`, `"label":2,"first_run":3`),
+  )
+  expect longer.contains(good)
+  expect json.decode<Tracker<Text>>(longer.replace(good, bad)) fails json.Error { .. }
+}
+
+test "a file is refused if its last run carried more items to a label than it has" {
+  two_runs = longer.replace(`"run_count":3`, `"run_count":2`).replace(`"size":2`, `"size":1`)
+  expect json.decode<Tracker<Text>>(two_runs) succeeds
+  two_links = two_runs.replace(`"size":1}`, `"size":1},{"run":2,"from":2,"to":3,"size":1}`)
+  expect json.decode<Tracker<Text>>(two_links) fails json.Error { .. }
+}
+
+test "a file whose links aren't in the order of their runs is refused" {
+  var tracker = Tracker<Int>.new()
+  for night in [[0, 0, 0], [0, 0, 1], [0, 0, 0]] {
+    _ = tracker.advance(grouping(night.map(group => some(group))))
+  }
+
+  var damaged = tracker.stand_in()
+  expect json.decode<Tracker<Int>>(json.encode(damaged)) succeeds
+  damaged.links.reverse()
+  expect json.decode<Tracker<Int>>(json.encode(damaged)) fails json.Error { .. }
 }
