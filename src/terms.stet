@@ -2,7 +2,7 @@
 import ./flows { Flow }
 import ./label { Label }
 import ./options { Options }
-import ./report { Move }
+import ./report { Member, Move }
 
 // How many items are in this group, or have this label.
 pub spec fn size_of<Item: Key + Owned + Copy, Name: Key + Owned + Copy>(
@@ -94,4 +94,53 @@ pub spec fn really_changed<Item: Key + Owned + Copy>(
   every move in moves {
     before.get(move.item) == move.from and after.get(move.item) == move.to and move.from != move.to
   }
+}
+
+// Whether a flow links the two labels, which may be the same one.
+pub spec fn has_link(flows: [Flow], from: Label, to: Label) -> Bool {
+  any flow in flows {
+    flow.from == from and flow.to == to and flow.kind is :stayed | :carried
+  }
+}
+
+// Whether these are all the items that changed label along a link, or else all that did so without
+// one. Each is there once, in order.
+pub spec fn lists_changes<Item: Key + Ordered + Owned + Copy>(
+  moves: [Move<Item>],
+  before: Map<Item, Label>,
+  after: Map<Item, Label>,
+  flows: [Flow],
+  is_linked: Bool,
+) -> Bool {
+  (every move in moves { has_link(flows, move.from, move.to) == is_linked })
+    and (every item, to in after {
+      if before.get(item) is some(from) and from != to and has_link(flows, from, to) == is_linked {
+        any move in moves { move.item == item }
+      }
+    })
+    and is_in_order(moves)
+}
+
+pub spec fn is_in_order<Item: Key + Ordered + Owned + Copy>(moves: [Move<Item>]) -> Bool {
+  every j in 0..moves.size {
+    every i in 0..j { moves[i].item < moves[j].item }
+  }
+}
+
+// Whether these are just the items that are in one run and not the other, with their labels. Each
+// is there once, in order.
+pub spec fn lists_difference<Item: Key + Ordered + Owned + Copy>(
+  members: [Member<Item>],
+  one: Map<Item, Label>,
+  other: Map<Item, Label>,
+) -> Bool {
+  (every member in members {
+    one.get(member.item) == member.label and not other.has(member.item)
+  })
+    and (every item, _ in one {
+      other.has(item) or any member in members { member.item == item }
+    })
+    and every j in 0..members.size {
+      every i in 0..j { members[i].item < members[j].item }
+    }
 }

@@ -10,7 +10,9 @@ import ./lineage { Life, Lineage, Link }
 import ./matching { choose_labels }
 import ./options { Options }
 import ./report { Report, make_report }
-import ./terms { accounts_for, is_one_to_one, is_used, qualifies, really_changed }
+import ./terms {
+  accounts_for, is_one_to_one, is_used, lists_changes, lists_difference, qualifies, really_changed,
+}
 
 pub type Tracker<Item: Key + Ordered + Owned + Copy> {
   // Each item's label as of the last run.
@@ -69,6 +71,13 @@ pub fn Tracker.advance<Item: Key + Ordered + Owned + Copy, Group: Key + Owned + 
   // An item is only listed as moved or carried if its label changed, and with its true labels.
   claim really_changed(result.moved, before, @labels)
   claim really_changed(result.carried, before, @labels)
+
+  // Every item whose label changed is listed once: as carried if its flow is a link, and otherwise
+  // as moved. So is every item that joined or left.
+  claim lists_changes(result.carried, before, @labels, result.flows, is_linked: true)
+  claim lists_changes(result.moved, before, @labels, result.flows, is_linked: false)
+  claim lists_difference(result.joined, @labels, before)
+  claim lists_difference(result.left, before, @labels)
 
   first_unused = Label(@lineage.label_count() + 1)
   labels = choose_labels(@labels, today.group_of, first_unused, options)
