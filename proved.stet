@@ -1,7 +1,9 @@
 // Laws that follow from the claims on Tracker.advance. This file is only here for its proofs, and
 // the package's users can't import it.
 import ./regroup { Grouping, Label, Options, Report, Tracker }
-import ./src/terms { is_used, items_between, qualifies, shared_by, size_of }
+import ./src/terms {
+  go_as_a_group, has_link, is_used, items_between, qualifies, shared_by, size_in_both, size_of,
+}
 
 // A label that was given out and is no longer in use never comes back, whatever runs follow.
 pub fn advance_many(
@@ -94,4 +96,119 @@ proof fn qualifies_for_own(
   prove shared_by(before, today, label, group) == size_of(today, group)
   prove every entry in old_members { today.get(entry.key) == group }
   pigeonhole(old_members, entry => entry.key, new_members.map(entry => entry.key))
+}
+
+// Whether some item was with this one in one run, and is in the other run but not with it.
+spec fn has_other_company(one: Map<Text, Label>, other: Map<Text, Label>, item: Text) -> Bool {
+  any companion, label in one {
+    one.get(item) == label and other.has(companion) and other.get(companion) != other.get(item)
+  }
+}
+
+// The two harms, with no word of shares or links. An item that's listed as moved has parted from an
+// old companion and found a new one, and both are in both runs. A split does just the first, a
+// merge just the second, and items that join or leave do neither. And an item that goes between two
+// groups that carry on is never missed.
+pub fn advance_moving(
+  edit tracker: Tracker<Text>,
+  today: Grouping<Text, Int>,
+  options: Options,
+) -> Report<Text, Int> {
+  spec before = old tracker.labels
+  claim every move in result.moved {
+    has_other_company(before, tracker.labels, move.item)
+      and has_other_company(tracker.labels, before, move.item)
+  }
+
+  claim every item, to in tracker.labels {
+    if before.get(item) is some(from)
+        and from != to
+        and is_used(tracker.labels, from)
+        and is_used(before, to) {
+      any move in result.moved { move.item == item }
+    }
+  }
+
+  report = tracker.advance(today, options)
+  prove every item, label in tracker.labels {
+    if is_used(before, label) { is_inherited(before, tracker.labels, label) }
+  } by {
+    prove qualifies(before, today.group_of, label, today.group_of[item], options)
+    prove any it, group in today.group_of {
+      group == today.group_of[item] and before.get(it) == label
+    }
+  }
+
+  prove every move in report.moved {
+    not go_as_a_group(before, tracker.labels, move.from, move.to, options)
+  } by {
+    prove any flow in report.flows { flow.from == move.from and flow.to == move.to }
+  }
+
+  prove every move in report.moved {
+    has_other_company(before, tracker.labels, move.item)
+      and has_other_company(tracker.labels, before, move.item)
+  } by {
+    merge_is_linked(before, tracker.labels, options, move.item)
+    split_is_linked(before, tracker.labels, options, move.item)
+  }
+
+  prove every item, to in tracker.labels {
+    if before.get(item) is some(from)
+        and from != to
+        and is_used(tracker.labels, from)
+        and is_used(before, to) {
+      not has_link(report.flows, from, to)
+    }
+  }
+
+  report
+}
+
+// Whether some item has this label in both runs.
+spec fn is_inherited(before: Map<Text, Label>, after: Map<Text, Label>, label: Label) -> Bool {
+  any item, it in after { it == label and before.get(item) == label }
+}
+
+// If all that remains of an item's old group went with it, they went as a group.
+proof fn merge_is_linked(
+  before: Map<Text, Label>,
+  after: Map<Text, Label>,
+  options: Options,
+  item: Text,
+) {
+  require before.has(item), after.has(item), before[item] != after[item]
+  require if is_used(after, before[item]) { is_inherited(before, after, before[item]) }
+  claim has_other_company(before, after, item)
+    or go_as_a_group(before, after, before[item], after[item], options)
+
+  (from, to) = (before[item], after[item])
+  if not has_other_company(before, after, item) {
+    remaining = before.entry_list().filter(entry => entry.value == from and after.has(entry.key))
+    together =
+      after.entry_list().filter(entry => entry.value == to and before.get(entry.key) == from)
+    prove every entry in remaining { after.get(entry.key) == to and before.get(entry.key) == from }
+    pigeonhole(remaining, entry => entry.key, together.map(entry => entry.key))
+    prove items_between(before, after, from, to) >= size_in_both(before, after, from)
+    prove not is_used(after, from)
+  }
+}
+
+// If all of an item's new group came with it, apart from newcomers, they went as a group.
+proof fn split_is_linked(
+  before: Map<Text, Label>,
+  after: Map<Text, Label>,
+  options: Options,
+  item: Text,
+) {
+  require before.has(item), after.has(item), before[item] != after[item]
+  require if is_used(before, after[item]) { is_inherited(before, after, after[item]) }
+  claim has_other_company(after, before, item)
+    or go_as_a_group(before, after, before[item], after[item], options)
+
+  (from, to) = (before[item], after[item])
+  if not has_other_company(after, before, item) {
+    prove items_between(before, after, from, to) == size_in_both(after, before, to)
+    prove not is_used(before, to)
+  }
 }

@@ -2,7 +2,9 @@
 import ./label { Label, label_of }
 import ./options { Options }
 import ./tally { sizes, tally }
-import ./terms { accounts_for, items_between }
+import ./terms {
+  accounts_for, go_as_a_group, has_right_kind, is_used, items_between, size_in_both, size_of,
+}
 
 pub type FlowKind =
   | stayed   // The items kept their label.
@@ -28,6 +30,7 @@ pub fn find_flows<Item: Key + Owned + Copy>(
 ) -> List<Flow> {
   claim accounts_for(result, before, after)
   claim every flow in result { (flow.kind == :stayed) == (flow.from == flow.to) }
+  claim every flow in result { has_right_kind(flow, before, after, options) }
 
   census = Census {
     routes: count_routes(before, after),
@@ -43,6 +46,12 @@ pub fn find_flows<Item: Key + Owned + Copy>(
   })
 
   prove every flow in flows { census.routes.get((flow.from, flow.to)) == flow.size }
+  prove every flow in flows { has_right_kind(flow, before, after, options) } by {
+    if flow.from is some(from) and flow.to is some(to) {
+      links_by_the_rule(census, before, after, from, to, options)
+    }
+  }
+
   prove every route, _ in census.routes {
     any flow in flows { flow.from == route.0 and flow.to == route.1 }
   }
@@ -61,6 +70,10 @@ fn count_routes<Item: Key + Owned + Copy>(
 ) -> Map<Route, Int> {
   claim every route, size in result {
     size >= 1 and size == items_between(before, after, route.0, route.1)
+  }
+
+  claim every route: Route {
+    result.has(route) or items_between(before, after, route.0, route.1) == 0
   }
 
   claim not result.has((none, none))
@@ -137,6 +150,29 @@ fn Census.is_link(self, from: Label, to: Label, options: Options) -> Bool {
     and starts
     and options.old_share.is_met(size, remaining)
     and options.new_share.is_met(size, returning)
+}
+
+proof fn links_by_the_rule<Item: Key + Owned + Copy>(
+  census: Census,
+  before: Map<Item, Label>,
+  after: Map<Item, Label>,
+  from: Label,
+  to: Label,
+  options: Options,
+) {
+  require census.routes.get((from, to)) == items_between(before, after, from, to)
+  require (census.routes.get((from, none)) else 0) == items_between(before, after, from, none)
+  require (census.routes.get((none, to)) else 0) == items_between(before, after, none, to)
+  require census.old_sizes.get(from) == size_of(before, from)
+  require census.new_sizes.get(to) == size_of(after, to)
+  require census.new_sizes.has(from) == is_used(after, from)
+  require census.old_sizes.has(to) == is_used(before, to)
+  claim census.is_link(from, to, options) == go_as_a_group(before, after, from, to, options)
+
+  prove size_of(before, from) - items_between(before, after, from, none)
+    == size_in_both(before, after, from)
+  prove size_of(after, to) - items_between(before, after, none, to)
+    == size_in_both(after, before, to)
 }
 
 // The two labels that this flow links, if its items went as a group.

@@ -1,4 +1,5 @@
 // How much two groups have to overlap to count as related.
+import ./terms { reaches }
 
 // A fraction from 0 to 1. It's exact, so that two of three members meet a share of two thirds.
 pub type Share { pub readonly part: u32, pub readonly whole: u32 } where whole > 0 and part <= whole
@@ -25,6 +26,7 @@ pub fn Share.new(part: Int, whole: Int) -> Share fails InvalidShare {
 // Whether `count` members are at least this share of a group of `size`.
 pub fn Share.is_met(self, count: Int, size: Int) -> Bool {
   claim result == (count * @whole >= size * @part)
+  claim result == reaches(self, count, size)  // The same, for proofs that needn't multiply.
 
   i128(count) * i128(@whole) >= i128(size) * i128(@part)
 }

@@ -1,4 +1,4 @@
-import ./terms { size_of }
+import ./terms { is_used, size_of }
 
 // Counts how many times each key is in the list.
 pub fn tally<K: Key + Owned + Copy>(keys: [K]) -> Map<K, Int> {
@@ -26,6 +26,7 @@ pub fn sizes<Item: Key + Owned + Copy, Name: Key + Owned + Copy>(
   names: Map<Item, Name>,
 ) -> Map<Name, Int> {
   claim every name, size in result { size == size_of(names, name) }
+  claim every name: Name { result.has(name) == is_used(names, name) }
 
   tally(names.values())
 }

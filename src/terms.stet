@@ -1,7 +1,7 @@
 // The terms that the claims are written in. The package's code uses none of them.
 import ./flows { Flow }
 import ./label { Label }
-import ./options { Options }
+import ./options { Options, Share }
 import ./report { Member, Move }
 
 // How many items are in this group, or have this label.
@@ -83,6 +83,56 @@ pub spec fn accounts_for<Item: Key + Owned + Copy>(
     and every j in 0..flows.size {
       every i in 0..j { flows[i].from != flows[j].from or flows[i].to != flows[j].to }
     }
+}
+
+// How many of the items that have this label in one run are in the other run too.
+pub spec fn size_in_both<Item: Key + Owned + Copy>(
+  one: Map<Item, Label>,
+  other: Map<Item, Label>,
+  label: Label,
+) -> Int {
+  one.entry_list().count(entry => entry.value == label and other.has(entry.key))
+}
+
+pub spec fn reaches(share: Share, count: Int, size: Int) -> Bool {
+  opaque
+  count * share.whole >= size * share.part
+}
+
+// README.md's rule for a link between two different labels that share an item.
+pub spec fn go_as_a_group<Item: Key + Owned + Copy>(
+  before: Map<Item, Label>,
+  after: Map<Item, Label>,
+  from: Label,
+  to: Label,
+  options: Options,
+) -> Bool {
+  count = items_between(before, after, from, to)
+  (is_retired, is_new) = (not is_used(after, from), not is_used(before, to))
+  (old_size, new_size) = (size_in_both(before, after, from), size_in_both(after, before, to))
+  (is_retired and reaches(options.link_share, count, old_size))
+    or (is_new and reaches(options.link_share, count, new_size))
+    or (is_retired
+      and is_new
+      and reaches(options.old_share, count, old_size)
+      and reaches(options.new_share, count, new_size))
+}
+
+// Whether the flow is of the kind that its two sides call for.
+pub spec fn has_right_kind<Item: Key + Owned + Copy>(
+  flow: Flow,
+  before: Map<Item, Label>,
+  after: Map<Item, Label>,
+  options: Options,
+) -> Bool {
+  from = flow.from else return flow.kind == :joined
+  to = flow.to else return flow.kind == :left
+  if from == to { return flow.kind == :stayed }
+  if go_as_a_group(before, after, from, to, options) {
+    flow.kind == :carried
+  } else {
+    flow.kind == :moved
+  }
 }
 
 // Whether each of these items had the one label, and now has the other, which is different.

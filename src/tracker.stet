@@ -11,7 +11,8 @@ import ./matching { choose_labels }
 import ./options { Options }
 import ./report { Report, make_report }
 import ./terms {
-  accounts_for, is_one_to_one, is_used, lists_changes, lists_difference, qualifies, really_changed,
+  accounts_for, has_right_kind, is_one_to_one, is_used, lists_changes, lists_difference, qualifies,
+  really_changed,
 }
 
 pub type Tracker<Item: Key + Ordered + Owned + Copy> {
@@ -67,6 +68,7 @@ pub fn Tracker.advance<Item: Key + Ordered + Owned + Copy, Group: Key + Owned + 
   // The flows count every item once.
   claim accounts_for(result.flows, before, @labels)
   claim every flow in result.flows { (flow.kind == :stayed) == (flow.from == flow.to) }
+  claim every flow in result.flows { has_right_kind(flow, before, @labels, options) }
 
   // An item is only listed as moved or carried if its label changed, and with its true labels.
   claim really_changed(result.moved, before, @labels)
