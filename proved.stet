@@ -1,8 +1,9 @@
 // Laws that follow from the claims on Tracker.advance. This file is only here for its proofs, and
 // the package's users can't import it.
-import ./regroup { Grouping, Label, Options, Report, Tracker }
+import ./regroup { Event, Flow, Grouping, Label, Options, Report, Tracker }
 import ./src/terms {
-  go_as_a_group, has_link, is_used, items_between, qualifies, shared_by, size_in_both, size_of,
+  go_as_a_group, happened, has_link, is_used, items_between, qualifies, shared_by, size_in_both,
+  size_of,
 }
 
 // A label that was given out and is no longer in use never comes back, whatever runs follow.
@@ -35,6 +36,8 @@ pub fn advance_renumbered(
   proved require same_groups(tracker.labels, today.group_of)
   claim every item: Text { tracker.labels.get(item) == before.get(item) }
   claim result.is_unchanged() and result.moved.is_empty() and result.carried.is_empty()
+  claim result.joined.is_empty() and result.left.is_empty()
+  claim every event in result.events { event is :continued(_) }
 
   spec used = tracker.lineage.label_count()
   report = tracker.advance(today, options)
@@ -46,7 +49,21 @@ pub fn advance_renumbered(
     only_stays(before, tracker.labels, flow.from, flow.to)
   }
 
+  prove every event in report.events { event is :continued(_) } by {
+    only_continues(report.flows, event)
+  }
+
   report
+}
+
+proof fn only_continues(flows: [Flow], event: Event) {
+  require every flow in flows { flow.from == flow.to and flow.kind == :stayed }
+  require every j in 0..flows.size {
+    every i in 0..j { flows[i].from != flows[j].from }
+  }
+
+  require happened(event, flows)
+  claim event is :continued(_)
 }
 
 proof fn only_stays(before: Map<Text, Label>, after: Map<Text, Label>, from: Label?, to: Label?) {

@@ -2,7 +2,9 @@
 import ./events { Event, find_events }
 import ./flows { Flow }
 import ./label { Label }
-import ./terms { has_link, is_in_order, lists_changes, lists_difference, really_changed }
+import ./terms {
+  has_link, is_in_order, lists_changes, lists_difference, lists_events, really_changed,
+}
 
 pub data Move<Item: Owned> { item: Item, from: Label, to: Label }
 pub data Member<Item: Owned> { item: Item, label: Label }
@@ -39,6 +41,7 @@ pub fn make_report<Item: Key + Ordered + Owned + Copy, Group: Key + Owned>(
   claim lists_changes(result.carried, before, after, result.flows, is_linked: true)
   claim lists_difference(result.joined, after, before)
   claim lists_difference(result.left, before, after)
+  claim lists_events(result.events, result.flows)
 
   (changed, joined) = changes_and_arrivals(before, after)
   (carried, moved) = split_by_link(changed, flows)

@@ -1,4 +1,5 @@
 // The terms that the claims are written in. The package's code uses none of them.
+import ./events { Event }
 import ./flows { Flow }
 import ./label { Label }
 import ./options { Options, Share }
@@ -192,5 +193,41 @@ pub spec fn lists_difference<Item: Key + Ordered + Owned + Copy>(
     })
     and every j in 0..members.size {
       every i in 0..j { members[i].item < members[j].item }
+    }
+}
+
+// The labels that an old one is linked to, which include itself if it carries on.
+pub spec fn children_of(flows: [Flow], label: Label) -> [Label] {
+  flows
+    .filter(flow => flow.from == label and flow.to is not none and flow.kind is :stayed | :carried)
+    .map(flow => flow.to else label)
+}
+
+// The labels that are linked to a new one.
+pub spec fn parents_of(flows: [Flow], label: Label) -> [Label] {
+  flows
+    .filter(flow => flow.to == label and flow.from is not none and flow.kind is :stayed | :carried)
+    .map(flow => flow.from else label)
+}
+
+// README.md's rule for each event.
+pub spec fn happened(event: Event, flows: [Flow]) -> Bool {
+  match event {
+    :continued(label) => children_of(flows, label) == [label] and parents_of(flows, label).size <= 1
+    :replaced(from, by) =>
+      from != by and children_of(flows, from) == [by] and parents_of(flows, by).size <= 1
+    :split(from, into) => into == children_of(flows, from) and into.size > 1
+    :merged(from, into) => from == parents_of(flows, into) and from.size > 1
+    :appeared(label) => flows.any(flow => flow.to == label) and parents_of(flows, label).size == 0
+    :dissolved(label) =>
+      flows.any(flow => flow.from == label) and children_of(flows, label).size == 0
+  }
+}
+
+// Whether these are just the events that happened, once each.
+pub spec fn lists_events(events: [Event], flows: [Flow]) -> Bool {
+  (every event: Event { events.has(event) == happened(event, flows) })
+    and every j in 0..events.size {
+      every i in 0..j { events[i] != events[j] }
     }
 }

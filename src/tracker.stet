@@ -11,8 +11,8 @@ import ./matching { choose_labels }
 import ./options { Options }
 import ./report { Report, make_report }
 import ./terms {
-  accounts_for, has_right_kind, is_one_to_one, is_used, lists_changes, lists_difference, qualifies,
-  really_changed,
+  accounts_for, has_right_kind, is_one_to_one, is_used, lists_changes, lists_difference,
+  lists_events, qualifies, really_changed,
 }
 
 pub type Tracker<Item: Key + Ordered + Owned + Copy> {
@@ -80,6 +80,9 @@ pub fn Tracker.advance<Item: Key + Ordered + Owned + Copy, Group: Key + Owned + 
   claim lists_changes(result.moved, before, @labels, result.flows, is_linked: false)
   claim lists_difference(result.joined, @labels, before)
   claim lists_difference(result.left, before, @labels)
+
+  // The events are just those that the links call for.
+  claim lists_events(result.events, result.flows)
 
   first_unused = Label(@lineage.label_count() + 1)
   labels = choose_labels(@labels, today.group_of, first_unused, options)
