@@ -229,3 +229,8 @@ proof fn split_is_linked(
     prove not is_used(before, to)
   }
 }
+
+// In any tracker, a label is current exactly when some item has it.
+pub proof fn current_means_used(tracker: Tracker<Text>, label: Label) {
+  claim tracker.lineage.is_current(label) == is_used(tracker.labels, label)
+}

@@ -175,6 +175,18 @@ proof fn links_by_the_rule<Item: Key + Owned + Copy>(
     == size_in_both(after, before, to)
 }
 
+// A label is on one side of a flow just when it's in use in that run.
+pub proof fn flows_show_use<Item: Key + Owned + Copy>(
+  flows: [Flow],
+  before: Map<Item, Label>,
+  after: Map<Item, Label>,
+  label: Label,
+) {
+  require accounts_for(flows, before, after)
+  claim (any flow in flows { flow.from == label }) == is_used(before, label)
+  claim (any flow in flows { flow.to == label }) == is_used(after, label)
+}
+
 // The two labels that this flow links, if its items went as a group.
 pub fn Flow.link(self) -> (Label, Label)? {
   if @kind is :stayed | :carried { (try @from, try @to) } else { none }

@@ -21,7 +21,47 @@ pub fn Life.includes(self, run: Int) -> Bool {
 }
 
 // Label n's life is at index n - 1. None is ever removed, which is why no label is reused.
-pub type Lineage { pub readonly run_count: Size = 0, pub readonly lives: List<Life> = [] }
+pub type Lineage {
+  pub readonly run_count: Size = 0,
+  pub readonly lives: List<Life> = [],
+  // Every link, for the claims to speak of. It takes no memory.
+  pub readonly links: ProofOnly<List<Link>> = proof_only([]),
+}
+  claim holds_links(@lives, @links)
+  claim every link in @links {
+    Int(link.from) <= @lives.size and Int(link.to) <= @lives.size
+  }
+
+// Whether each label's children are just the links from it, and its parents just those to it.
+spec fn holds_links(lives: [Life], links: [Link]) -> Bool {
+  every index, life in lives {
+    life.children == links.filter(link => Int(link.from) == index + 1)
+      and life.parents == links.filter(link => Int(link.to) == index + 1)
+  }
+}
+
+// Whether each label has the same first run and retirement in both.
+pub spec fn same_spans(lives: [Life], others: [Life]) -> Bool {
+  lives.size == others.size and every index, life in lives {
+    life.first_run == others[index].first_run and life.retired_in == others[index].retired_in
+  }
+}
+
+// Whether this link is one of the run's carried flows.
+pub spec fn is_made_by(link: Link, flows: [Flow], run: Int) -> Bool {
+  link.run == run and any flow in flows {
+    flow.kind == :carried
+      and flow.from == link.from
+      and flow.to == link.to
+      and flow.size == link.size
+  }
+}
+
+// Whether some items had this label before these flows, and none have it after them.
+pub spec fn ends_in(flows: [Flow], number: Int) -> Bool {
+  (any flow in flows { flow.from is some(from) and Int(from) == number })
+    and not (any flow in flows { flow.to is some(to) and Int(to) == number })
+}
 
 internal fn Lineage.new() -> Lineage { Lineage {} }
 
@@ -42,30 +82,111 @@ pub fn Lineage.is_current(self, label: Label) -> Bool {
 // Adds a run, after which labels up to `highest` have been given out.
 internal fn Lineage.record(edit self, highest: Label, flows: [Flow]) {
   claim @label_count() == max((old self).label_count(), Int(highest))
+  claim @run_count == old @run_count + 1
+  claim every index, life in @lives {
+    life.first_run == ((old @lives).get(index)?.first_run else @run_count)
+      and life.retired_in
+        == if ends_in(flows, index + 1) {
+          some(@run_count)
+        } else {
+          (old @lives).get(index)?.retired_in
+        }
+  }
+
+  claim every link: Link {
+    @links.has(link) == ((old @links).has(link) or is_made_by(link, flows, @run_count))
+  }
 
   @run_count += 1
-  run = @run_count
-  @lives.grow_to(Int(highest), Life { first_run: run })
+  @lives.grow_to(Int(highest), Life { first_run: @run_count })
+  retire(edit @lives, flows, @run_count)
+  links = find_links(flows, @run_count)
+  add_links(edit @lives, links)
+  @links = proof_only(@links + links)
+}
+
+fn retire(edit lives: List<Life>, flows: [Flow], run: Int) {
+  claim lives.size == old lives.size
+  claim every index, life in lives {
+    life
+      == if ends_in(flows, index + 1) {
+        Life { ..(old lives)[index], retired_in: run }
+      } else {
+        (old lives)[index]
+      }
+  }
 
   in_use = Set.of(flows.filter_map(flow => flow.to))
-  for flow in flows {
-    from = flow.from else continue
-    if not in_use.has(from) { @lives[Int(from) - 1].retired_in = run }
-    if flow.kind == :carried and flow.to is some(to) {
-      @add_link(Link { run, from, to, size: flow.size })
+  prove every label: Label {
+    in_use.has(label) == any flow in flows { flow.to == label }
+  }
+
+  for at, flow in flows {
+    invariant lives.size == old lives.size
+    invariant every index, life in lives {
+      life
+        == if ends_in(flows, index + 1)
+            and (any it in flows[..at] { it.from is some(from) and Int(from) == index + 1 }) {
+              Life { ..(old lives)[index], retired_in: run }
+            } else {
+              (old lives)[index]
+            }
     }
+
+    if flow.from is some(from) and not in_use.has(from) { lives[Int(from) - 1].retired_in = run }
   }
 }
 
-fn Lineage.add_link(edit self, link: Link) {
-  @lives[Int(link.from) - 1].children.push(link)
-  @lives[Int(link.to) - 1].parents.push(link)
+fn find_links(flows: [Flow], run: Int) -> List<Link> {
+  claim every link: Link { result.has(link) == is_made_by(link, flows, run) }
+
+  var links = List<Link>()
+  for at, flow in flows {
+    invariant every link: Link { links.has(link) == is_made_by(link, flows[..at], run) }
+
+    if flow.kind == :carried and flow.from is some(from) and flow.to is some(to) {
+      links.push(Link { run, from, to, size: flow.size })
+    }
+  }
+
+  links
+}
+
+fn add_links(edit lives: List<Life>, links: [Link]) {
+  claim same_spans(lives, old lives)
+  claim every link in links {
+    1 <= Int(link.from) <= lives.size and 1 <= Int(link.to) <= lives.size
+  }
+
+  claim every index, life in lives {
+    life.children == (old lives)[index].children + links.filter(link => Int(link.from) == index + 1)
+      and life.parents
+        == (old lives)[index].parents + links.filter(link => Int(link.to) == index + 1)
+  }
+
+  for at, next in links {
+    invariant same_spans(lives, old lives)
+    invariant every index, life in lives {
+      life.children
+          == (old lives)[index].children + links[..at].filter(link => Int(link.from) == index + 1)
+        and life.parents
+          == (old lives)[index].parents + links[..at].filter(link => Int(link.to) == index + 1)
+    }
+
+    lives[Int(next.from) - 1].children.push(next)
+    lives[Int(next.to) - 1].parents.push(next)
+  }
 }
 
 // Rebuilds a lineage from its lives, which have no links yet, and its links in the order of their
 // runs. Returns none if their runs don't fit together.
 internal fn Lineage.restore(run_count: Size, take lives: List<Life>, links: [Link]) -> Lineage? {
-  claim if result is some(restored) { restored.label_count() == (old lives).size }
+  proved require holds_links(lives, [])
+  claim if result is some(restored) {
+    restored.run_count == run_count
+      and same_spans(restored.lives, old lives)
+      and restored.links == links
+  }
 
   // No tracker lives this long, and a damaged count near the type's limit would overflow later.
   if run_count > 1 << 48 { return none }
@@ -75,21 +196,22 @@ internal fn Lineage.restore(run_count: Size, take lives: List<Life>, links: [Lin
     if life.retired_in is some(run) and not life.first_run < run <= run_count { return none }
   }
 
-  var lineage = Lineage { run_count, lives }, last_run = 1, seen = Set<(Int, Label, Label)>()
+  var last_run = 1, seen = Set<(Int, Label, Label)>()
   for link in links {
-    if not last_run <= link.run <= run_count or not lineage.allows(link) { return none }
+    if not last_run <= link.run <= run_count or not allows(lives, link) { return none }
     if not seen.add((link.run, link.from, link.to)) { return none }
-    lineage.add_link(link)
     last_run = link.run
   }
 
-  lineage
+  add_links(edit lives, links)
+  Lineage { run_count, lives, links: proof_only(links) }
 }
 
 // Whether a run could have made this link. It never links two labels that both carry on through it.
-fn Lineage.allows(self, link: Link) -> Bool {
-  from = @life(link.from) else return false
-  to = @life(link.to) else return false
+fn allows(lives: [Life], link: Link) -> Bool {
+  if not (1 <= Int(link.from) <= lives.size and 1 <= Int(link.to) <= lives.size) { return false }
+  from = lives[Int(link.from) - 1]
+  to = lives[Int(link.to) - 1]
   link.size >= 1
     and from.includes(link.run - 1)
     and to.includes(link.run)

@@ -25,6 +25,11 @@ pub fn choose_labels<Item: Key + Ordered + Owned + Copy, Group: Key + Owned + Co
 
   claim every _, label in result { label >= first_unused or is_used(before, label) }
 
+  // No number is skipped, since the lineage would take it for a label in use.
+  claim every _, label in result {
+    every number in Int(first_unused)..Int(label) { is_used(result, Label(number)) }
+  }
+
   claim every item, group in today {
     if before.get(item) is some(label) and qualifies(before, today, label, group, options) {
       result[group] < first_unused or is_used(result, label)
@@ -59,6 +64,13 @@ pub fn choose_labels<Item: Key + Ordered + Owned + Copy, Group: Key + Owned + Co
   }
 
   add_new_labels(edit labels, unlabeled, first_unused)
+  prove every _, label in labels { Int(label) < Int(first_unused) + unlabeled.size }
+  prove every _, label in labels {
+    every number in Int(first_unused)..Int(label) {
+      labels.get(unlabeled[number - Int(first_unused)]) == Label(number)
+    }
+  }
+
   prove every group, label in passed { labels.get(group) == label }
   prove every label: Label {
     if is_used(passed, label) { is_used(labels, label) }
@@ -175,8 +187,16 @@ fn add_new_labels<Group: Key + Owned + Copy>(
   groups: [Group],
   first_unused: Label,
 ) {
+  proved require every j in 0..groups.size {
+    every i in 0..j { groups[i] != groups[j] }
+  }
+
   proved require is_one_to_one(labels) and every _, label in labels { label < first_unused }
   claim is_one_to_one(labels)
+  claim every index, group in groups {
+    labels.get(group) is some(label) and Int(label) == Int(first_unused) + index
+  }
+
   claim every group: Group {
     if groups.has(group) {
       labels.get(group) is some(label) and label >= first_unused
@@ -187,6 +207,10 @@ fn add_new_labels<Group: Key + Owned + Copy>(
 
   for index, next in groups {
     invariant every _, label in labels { Int(label) < Int(first_unused) + index }
+    invariant every at in 0..index {
+      labels.get(groups[at]) is some(label) and Int(label) == Int(first_unused) + at
+    }
+
     invariant every group: Group {
       if groups[..index].has(group) {
         labels.get(group) is some(label) and label >= first_unused

@@ -40,12 +40,17 @@ pub Tracker<Item: Key + Ordered + Owned + Copy> is StandIn {
     if saved.label_count != saved.labels.size { return none }
     var labels = Map<Item, Label>(), lives = List<Life>()
     for index, entry in saved.labels {
+      invariant lives.size == index
+        and every life in lives { life.parents.is_empty() and life.children.is_empty() }
+      invariant every _, label in labels { 1 <= Int(label) <= index }
+      invariant every at, life in lives {
+        (life.retired_in is none) == is_used(labels, Label(at + 1))
+      }
+
       if Int(entry.label) != index + 1 { return none }
       if entry.members.is_empty() != (entry.retired_in is not none) { return none }
       lives.push(Life { first_run: entry.first_run, retired_in: entry.retired_in })
-      for item in entry.members {
-        if labels.put(item, entry.label) is not none { return none }
-      }
+      if not add_members(edit labels, entry.members, entry.label) { return none }
     }
 
     lineage = try Lineage.restore(saved.run_count, lives, saved.links)
@@ -59,4 +64,32 @@ pub Tracker<Item: Key + Ordered + Owned + Copy> is StandIn {
 
     Tracker { labels, lineage }
   }
+}
+
+// Gives each of the items this label. Returns false if one of them has a label already.
+fn add_members<Item: Key + Owned + Copy>(
+  edit labels: Map<Item, Label>,
+  members: [Item],
+  label: Label,
+) -> Bool {
+  claim if result {
+    (every item in members { not (old labels).has(item) and labels.get(item) == label })
+      and every item: Item {
+        members.has(item) or labels.get(item) == (old labels).get(item)
+      }
+  }
+
+  for at, next in members {
+    invariant every item in members[..at] {
+      not (old labels).has(item) and labels.get(item) == label
+    }
+
+    invariant every item: Item {
+      members[..at].has(item) or labels.get(item) == (old labels).get(item)
+    }
+
+    if labels.put(next, label) is not none { return false }
+  }
+
+  true
 }

@@ -3,10 +3,10 @@ part saving
 
 import bytes { Bytes }
 import json { Json }
-import ./flows { find_flows }
+import ./flows { find_flows, flows_show_use }
 import ./grouping { Grouping }
 import ./label { Label }
-import ./lineage { Life, Lineage, Link }
+import ./lineage { Life, Lineage, Link, ends_in, is_made_by, same_spans }
 import ./matching { choose_labels }
 import ./options { Options }
 import ./report { Report, make_report }
@@ -21,6 +21,10 @@ pub type Tracker<Item: Key + Ordered + Owned + Copy> {
   pub readonly lineage: Lineage,
 }
   claim every _, label in @labels { 1 <= Int(label) <= @lineage.label_count() }
+  // A label that was given out is marked as retired exactly when no item has it.
+  claim every index, life in @lineage.lives {
+    (life.retired_in is none) == is_used(@labels, Label(index + 1))
+  }
 
 pub fn Tracker.new() -> Tracker<Item> { Tracker { labels: Map(), lineage: Lineage.new() } }
 
@@ -84,6 +88,24 @@ pub fn Tracker.advance<Item: Key + Ordered + Owned + Copy, Group: Key + Owned + 
   // The events are just those that the links call for.
   claim lists_events(result.events, result.flows)
 
+  // The lineage gains this run's new labels, retirements and links, and nothing else changes.
+  claim @lineage.run_count == old @lineage.run_count + 1
+  claim every index, life in @lineage.lives {
+    if (old @lineage.lives).get(index) is some(earlier) {
+      life.first_run == earlier.first_run
+        and life.retired_in
+          == (earlier.retired_in
+            else if is_used(@labels, Label(index + 1)) { none } else { some(@lineage.run_count) })
+    } else {
+      life.first_run == @lineage.run_count and life.retired_in is none
+    }
+  }
+
+  claim every link: Link {
+    @lineage.links.has(link)
+      == ((old @lineage).links.has(link) or is_made_by(link, result.flows, @lineage.run_count))
+  }
+
   first_unused = Label(@lineage.label_count() + 1)
   labels = choose_labels(@labels, today.group_of, first_unused, options)
   after = relabeled(today.group_of, labels)
@@ -92,6 +114,21 @@ pub fn Tracker.advance<Item: Key + Ordered + Owned + Copy, Group: Key + Owned + 
 
   // The lineage now counts every label in use, so the next run's new labels are past them all.
   prove every _, label in labels { 1 <= Int(label) <= @lineage.label_count() }
+
+  prove every number in used + 1..=@lineage.label_count() { is_used(labels, Label(number)) }
+  prove every _, label in labels { is_used(after, label) }
+  prove every index, _ in @lineage.lives { index < used or is_used(after, Label(index + 1)) }
+  prove every index, _ in @lineage.lives {
+    ends_in(flows, index + 1)
+      == (is_used(@labels, Label(index + 1)) and not is_used(after, Label(index + 1)))
+  } by {
+    flows_show_use(flows, @labels, after, Label(index + 1))
+  }
+
+  prove every _, label in after { Int(label) > used or is_used(before, label) }
+  prove every index, life in @lineage.lives {
+    (life.retired_in is none) == is_used(after, Label(index + 1))
+  }
 
   report = make_report(@labels, after, labels, flows)
   @labels = after
