@@ -1,10 +1,14 @@
 // Laws that follow from the claims on Tracker.advance. This file is only here for its proofs, and
 // the package's users can't import it.
+import bytes
+import json
 import ./regroup { Event, Flow, Grouping, Label, Options, Report, Tracker }
+import ./src/lineage { same_spans }
 import ./src/terms {
   go_as_a_group, happened, has_link, is_used, items_between, qualifies, shared_by, size_in_both,
   size_of,
 }
+import ./src/tracker { Saved }
 
 // A label that was given out and is no longer in use never comes back, whatever runs follow.
 pub fn advance_many(
@@ -17,6 +21,47 @@ pub fn advance_many(
   claim if is_retired { not is_used(tracker.labels, label) }
 
   for (today, options) in runs { _ = tracker.advance(today, options) }
+}
+
+pub type Format = json | bytes
+
+// A tracker that's saved and loaded has the same labels, runs and links. These are the steps that
+// both formats take with a Tracker. They're spelled out because the formats' own laws only cover a
+// type whose Maps keep their order.
+pub fn reloaded(tracker: Tracker<Text>, format: Format) -> Tracker<Text>? {
+  claim if result is some(loaded) {
+    loaded.labels == tracker.labels
+      and loaded.lineage.run_count == tracker.lineage.run_count
+      and same_spans(loaded.lineage.lives, tracker.lineage.lives)
+      and is_permutation(loaded.lineage.links, tracker.lineage.links)
+  }
+
+  saved = match format {
+    :json => json.try_decode<Saved<Text>>(json.encode(tracker.stand_in()))
+    :bytes => bytes.try_decode<Saved<Text>>(bytes.encode(tracker.stand_in()))
+  }
+
+  Tracker<Text>.from_stand_in(try saved)
+}
+
+// Nor does a retired label come back if the tracker is saved and loaded before every run.
+pub fn advance_nightly(
+  edit tracker: Tracker<Text>,
+  runs: [(Grouping<Text, Int>, Options, Format)],
+  label: Label,
+) {
+  spec is_retired =
+    Int(label) <= (old tracker).lineage.label_count() and not is_used((old tracker).labels, label)
+  claim if is_retired { not is_used(tracker.labels, label) }
+
+  for (today, options, format) in runs {
+    invariant if is_retired {
+      Int(label) <= tracker.lineage.label_count() and not is_used(tracker.labels, label)
+    }
+
+    tracker = reloaded(tracker, format) else return
+    _ = tracker.advance(today, options)
+  }
 }
 
 // Whether both have the same items, and any two items are together in both or in neither.

@@ -29,7 +29,7 @@ pub type Lineage {
 }
   claim holds_links(@lives, @links)
   claim every link in @links {
-    Int(link.from) <= @lives.size and Int(link.to) <= @lives.size
+    1 <= Int(link.from) <= @lives.size and 1 <= Int(link.to) <= @lives.size
   }
 
 // Whether each label's children are just the links from it, and its parents just those to it.
@@ -176,6 +176,25 @@ fn add_links(edit lives: List<Life>, links: [Link]) {
     lives[Int(next.from) - 1].children.push(next)
     lives[Int(next.to) - 1].parents.push(next)
   }
+}
+
+// Every link, in the order of their runs.
+internal fn Lineage.links_by_run(self) -> List<Link> {
+  claim is_permutation(result, @links)
+  claim every j in 1..result.size { result[j - 1].run <= result[j].run }
+
+  var links = List<Link>()
+  for index, life in @lives {
+    invariant every link: Link {
+      links.count_of(link) == if 1 <= Int(link.from) <= index { @links.count_of(link) } else { 0 }
+    }
+
+    links.extend(life.children)
+  }
+
+  prove is_permutation(links, @links)
+  links.sort_by_int(link => link.run)
+  links
 }
 
 // Rebuilds a lineage from its lives, which have no links yet, and its links in the order of their

@@ -22,37 +22,25 @@ pub data SavedLabel<Item: Owned> {
 
 pub Tracker<Item: Key + Ordered + Owned + Copy> is StandIn {
   fn stand_in(self) -> Saved<Item> {
-    var labels = List<SavedLabel<Item>>(), links = List<Link>()
-    for index, life in @lineage.lives {
-      Life { first_run, retired_in, .. } = life
-      labels.push(SavedLabel { label: Label(index + 1), first_run, retired_in, members: [] })
-      links.extend(life.children)
-    }
+    claim is_saved_form(result, self)
 
-    for item, label in @labels { labels[Int(label) - 1].members.push(item) }
-    links.sort_by_int(link => link.run)
-    Saved { run_count: @lineage.run_count, label_count: labels.size, labels, links }
+    Saved {
+      run_count: @lineage.run_count,
+      label_count: @lineage.label_count(),
+      labels: saved_labels(@lineage.lives, @labels),
+      links: @lineage.links_by_run(),
+    }
   }
 
   rejection = "must be a tracker whose labels, members and links agree"
 
   fn from_stand_in(take saved: Saved<Item>) -> Tracker<Item>? {
+    claim if result is some(tracker) { is_saved_form(old saved, tracker) }
+
     if saved.label_count != saved.labels.size { return none }
-    var labels = Map<Item, Label>(), lives = List<Life>()
-    for index, entry in saved.labels {
-      invariant lives.size == index
-        and every life in lives { life.parents.is_empty() and life.children.is_empty() }
-      invariant every _, label in labels { 1 <= Int(label) <= index }
-      invariant every at, life in lives {
-        (life.retired_in is none) == is_used(labels, Label(at + 1))
-      }
-
-      if Int(entry.label) != index + 1 { return none }
-      if entry.members.is_empty() != (entry.retired_in is not none) { return none }
-      lives.push(Life { first_run: entry.first_run, retired_in: entry.retired_in })
-      if not add_members(edit labels, entry.members, entry.label) { return none }
-    }
-
+    labels = try read_labels(saved.labels)
+    lives =
+      saved.labels.map(entry => Life { first_run: entry.first_run, retired_in: entry.retired_in })
     lineage = try Lineage.restore(saved.run_count, lives, saved.links)
 
     // The items that the last run carried to a label can't have gone anywhere since.
@@ -64,6 +52,98 @@ pub Tracker<Item: Key + Ordered + Owned + Copy> is StandIn {
 
     Tracker { labels, lineage }
   }
+}
+
+// Whether the saved form holds the tracker's runs, labels, members and links, and no others.
+pub spec fn is_saved_form<Item: Key + Ordered + Owned + Copy>(
+  saved: Saved<Item>,
+  tracker: Tracker<Item>,
+) -> Bool {
+  saved.run_count == tracker.lineage.run_count
+    and saved.label_count == tracker.lineage.label_count()
+    and lists_spans(saved.labels, tracker.lineage.lives)
+    and lists_members(saved.labels, tracker.labels)
+    and is_permutation(saved.links, tracker.lineage.links)
+}
+
+spec fn lists_spans<Item: Owned>(entries: [SavedLabel<Item>], lives: [Life]) -> Bool {
+  entries.size == lives.size and every index, entry in entries {
+    Int(entry.label) == index + 1
+      and entry.first_run == lives[index].first_run
+      and entry.retired_in == lives[index].retired_in
+  }
+}
+
+spec fn lists_members<Item: Key + Owned + Copy>(
+  entries: [SavedLabel<Item>],
+  labels: Map<Item, Label>,
+) -> Bool {
+  (every entry in entries {
+    every item in entry.members { labels.get(item) == entry.label }
+  })
+    and every item, label in labels {
+      1 <= Int(label) <= entries.size and entries[Int(label) - 1].members.has(item)
+    }
+}
+
+fn saved_labels<Item: Key + Owned + Copy>(
+  lives: [Life],
+  labels: Map<Item, Label>,
+) -> List<SavedLabel<Item>> {
+  claim lists_spans(result, lives) and lists_members(result, labels)
+
+  var entries = List<SavedLabel<Item>>()
+  for index, life in lives {
+    invariant lists_spans(entries, lives[..index])
+      and every entry in entries { entry.members.is_empty() }
+
+    Life { first_run, retired_in, .. } = life
+    entries.push(SavedLabel { label: Label(index + 1), first_run, retired_in, members: [] })
+  }
+
+  for item, label in labels {
+    invariant lists_spans(entries, lives)
+    invariant every entry in entries {
+      every it in entry.members { labels.get(it) == entry.label and not _rest.has(it) }
+    }
+
+    invariant every it, its_label in labels {
+      _rest.has(it)
+        or (1 <= Int(its_label) <= entries.size and entries[Int(its_label) - 1].members.has(it))
+    }
+
+    entries[Int(label) - 1].members.push(item)
+  }
+
+  entries
+}
+
+// Returns each item's label. It's none unless the labels count up from 1, just the retired ones
+// have no members, and no item is given twice.
+fn read_labels<Item: Key + Owned + Copy>(entries: [SavedLabel<Item>]) -> Map<Item, Label>? {
+  claim if result is some(labels) {
+    lists_members(entries, labels) and every index, entry in entries {
+      Int(entry.label) == index + 1 and (entry.retired_in is none) == is_used(labels, entry.label)
+    }
+  }
+
+  var labels = Map<Item, Label>()
+  for index, entry in entries {
+    invariant lists_members(entries[..index], labels)
+    invariant every at, it in entries[..index] {
+      Int(it.label) == at + 1 and it.members.is_empty() == (it.retired_in is not none)
+    }
+
+    if Int(entry.label) != index + 1 { return none }
+    if entry.members.is_empty() != (entry.retired_in is not none) { return none }
+    if not add_members(edit labels, entry.members, entry.label) { return none }
+  }
+
+  prove every entry in entries {
+    entry.members.is_empty() or labels.get(entry.members[0]) == entry.label
+  }
+
+  labels
 }
 
 // Gives each of the items this label. Returns false if one of them has a label already.

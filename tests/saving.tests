@@ -20,6 +20,16 @@ test "a tracker that's saved and loaded each night acts like one that never was"
   }
 }
 
+// The proofs about saving start from the stand-in, so they rely on this.
+test "a tracker is written as its stand-in" (seed: u32) {
+  var rng = random.new(seed), tracker = Tracker<Int>.new()
+  for night in random_nights(edit rng) {
+    _ = tracker.advance(grouping(night), random_options(edit rng))
+    expect json.encode(tracker) == json.encode(tracker.stand_in())
+    expect bytes.encode(tracker) == bytes.encode(tracker.stand_in())
+  }
+}
+
 // Files like this one are on users' disks, so later versions have to go on reading it.
 const saved =
   `{"run_count":2,"label_count":2,"labels":[{"label":1,"first_run":1,"members":["a","b","c"]},`
