@@ -25,10 +25,11 @@ pub fn advance_many(
 
 pub type Format = json | bytes
 
-// A tracker that's saved and loaded has the same labels, runs and links. These are the steps that
-// both formats take with a Tracker. They're spelled out because the formats' own laws only cover a
-// type whose Maps keep their order.
+// A tracker that's saved can always be loaded, and has the same labels, runs and links. These are
+// the steps that both formats take with a Tracker. They're spelled out because the formats' own
+// laws only cover a type whose Maps keep their order.
 pub fn reloaded(tracker: Tracker<Text>, format: Format) -> Tracker<Text>? {
+  claim (result is not none) == (tracker.lineage.run_count <= 1 << 48)
   claim if result is some(loaded) {
     loaded.labels == tracker.labels
       and loaded.lineage.run_count == tracker.lineage.run_count

@@ -3,7 +3,8 @@ import ./label { Label, label_of }
 import ./options { Options }
 import ./tally { sizes, tally }
 import ./terms {
-  accounts_for, go_as_a_group, has_right_kind, is_used, items_between, size_in_both, size_of,
+  accounts_for, go_as_a_group, has_right_kind, inflow, is_used, items_between, size_in_both,
+  size_of,
 }
 
 pub type FlowKind =
@@ -185,6 +186,47 @@ pub proof fn flows_show_use<Item: Key + Owned + Copy>(
   require accounts_for(flows, before, after)
   claim (any flow in flows { flow.from == label }) == is_used(before, label)
   claim (any flow in flows { flow.to == label }) == is_used(after, label)
+}
+
+// The flows into a label add up to its members.
+pub proof fn inflow_is_size<Item: Key + Owned + Copy>(
+  flows: [Flow],
+  before: Map<Item, Label>,
+  after: Map<Item, Label>,
+  label: Label,
+) {
+  require accounts_for(flows, before, after)
+  claim inflow(flows, label) == size_of(after, label)
+
+  inflow_counts(flows, before, after, label, flows.size)
+}
+
+proof fn inflow_counts<Item: Key + Owned + Copy>(
+  flows: [Flow],
+  before: Map<Item, Label>,
+  after: Map<Item, Label>,
+  label: Label,
+  count: Int,
+) {
+  require accounts_for(flows, before, after), 0 <= count <= flows.size
+  decreases count
+  claim inflow(flows[..count], label) == after.entry_list().count(
+    entry => entry.value == label and has_route(flows[..count], before.get(entry.key), label)
+  )
+
+  if count > 0 {
+    inflow_counts(flows, before, after, label, count - 1)
+    last = flows[count - 1]
+    prove not has_route(flows[..count - 1], last.from, last.to)
+    prove every from: Label? {
+      has_route(flows[..count], from, label)
+        == (has_route(flows[..count - 1], from, label) or (last.from == from and last.to == label))
+    }
+  }
+}
+
+spec fn has_route(flows: [Flow], from: Label?, to: Label?) -> Bool {
+  any flow in flows { flow.from == from and flow.to == to }
 }
 
 // The two labels that this flow links, if its items went as a group.

@@ -1,6 +1,7 @@
 // The history of every label that has been given out.
 import ./flows { Flow }
 import ./label { Label }
+import ./terms { inflow }
 
 // In this run, `size` items were carried from one label to another by a split, a merge or a
 // replacement. Items that only switched sides make no link.
@@ -28,9 +29,76 @@ pub type Lineage {
   pub readonly links: ProofOnly<List<Link>> = proof_only([]),
 }
   claim holds_links(@lives, @links)
-  claim every link in @links {
-    1 <= Int(link.from) <= @lives.size and 1 <= Int(link.to) <= @lives.size
+  claim spans_fit(@lives, @run_count)
+  claim links_fit(@links, @lives, @run_count)
+
+// Whether the labels were given out in order, and each was retired, if at all, in a later run.
+pub spec fn spans_fit(lives: [Life], run_count: Int) -> Bool {
+  (every life in lives {
+    1 <= life.first_run <= run_count
+      and if life.retired_in is some(run) { life.first_run < run <= run_count } else { true }
+  }) and every index in 1..lives.size { lives[index - 1].first_run <= lives[index].first_run }
+}
+
+// Whether a run could have made each link, and none is there twice.
+pub spec fn links_fit(links: [Link], lives: [Life], run_count: Int) -> Bool {
+  (every link in links { link.run <= run_count and could_link(lives, link) })
+    and has_no_repeats(links)
+}
+
+spec fn has_no_repeats(links: [Link]) -> Bool {
+  every j in 0..links.size {
+    every i in 0..j { not is_repeat(links[i], links[j]) }
   }
+}
+
+spec fn is_repeat(a: Link, b: Link) -> Bool { a.run == b.run and a.from == b.from and a.to == b.to }
+
+// A link goes from a label of the run before to one of its own run, and either retires the first or
+// starts the second.
+spec fn could_link(lives: [Life], link: Link) -> Bool {
+  if not (1 <= Int(link.from) <= lives.size and 1 <= Int(link.to) <= lives.size) { return false }
+  from = lives[Int(link.from) - 1]
+  to = lives[Int(link.to) - 1]
+  link.size >= 1
+    and from.first_run < link.run <= (from.retired_in else link.run)
+    and to.first_run <= link.run
+    and not (to.retired_in is some(end) and end <= link.run)
+    and (from.retired_in == link.run or to.first_run == link.run)
+}
+
+// How many items this run's links carried to the label with this number.
+pub spec fn carried_to(links: [Link], run: Int, number: Int) -> Int {
+  links.sum(link => if link.run == run and Int(link.to) == number { link.size } else { 0 })
+}
+
+// Whether these flows could be the next run's, with labels up to `highest`.
+pub spec fn could_follow(flows: [Flow], lives: [Life], highest: Label) -> Bool {
+  (every flow in flows {
+    flow.size >= 1
+      and (if flow.from is some(from) { is_open(lives, from) } else { true })
+      and (if flow.to is some(to) {
+        is_open(lives, to) or lives.size < Int(to) <= Int(highest)
+      } else {
+        true
+      })
+      and if flow.kind == :carried and flow.from is some(from) and flow.to is some(to) {
+        ends_in(flows, Int(from)) or Int(to) > lives.size
+      } else {
+        true
+      }
+  }) and has_distinct_routes(flows)
+}
+
+spec fn is_open(lives: [Life], label: Label) -> Bool {
+  1 <= Int(label) <= lives.size and lives[Int(label) - 1].retired_in is none
+}
+
+spec fn has_distinct_routes(flows: [Flow]) -> Bool {
+  every j in 0..flows.size {
+    every i in 0..j { flows[i].from != flows[j].from or flows[i].to != flows[j].to }
+  }
+}
 
 // Whether each label's children are just the links from it, and its parents just those to it.
 spec fn holds_links(lives: [Life], links: [Link]) -> Bool {
@@ -81,6 +149,11 @@ pub fn Lineage.is_current(self, label: Label) -> Bool {
 
 // Adds a run, after which labels up to `highest` have been given out.
 internal fn Lineage.record(edit self, highest: Label, flows: [Flow]) {
+  proved require could_follow(flows, @lives, highest)
+  claim every number: Int {
+    carried_to(@links, @run_count, number) <= inflow(flows, Label(number))
+  }
+
   claim @label_count() == max((old self).label_count(), Int(highest))
   claim @run_count == old @run_count + 1
   claim every index, life in @lives {
@@ -102,6 +175,9 @@ internal fn Lineage.record(edit self, highest: Label, flows: [Flow]) {
   retire(edit @lives, flows, @run_count)
   links = find_links(flows, @run_count)
   add_links(edit @lives, links)
+  prove every link in @links { could_link(@lives, link) }
+  prove every link in links { could_link(@lives, link) }
+  prove every number: Int { carried_to(@links, @run_count, number) == 0 }
   @links = proof_only(@links + links)
 }
 
@@ -138,11 +214,20 @@ fn retire(edit lives: List<Life>, flows: [Flow], run: Int) {
 }
 
 fn find_links(flows: [Flow], run: Int) -> List<Link> {
+  proved require has_distinct_routes(flows) and every flow in flows { flow.size >= 1 }
   claim every link: Link { result.has(link) == is_made_by(link, flows, run) }
+  claim has_no_repeats(result)
+  claim every number: Int {
+    carried_to(result, run, number) <= inflow(flows, Label(number))
+  }
 
   var links = List<Link>()
   for at, flow in flows {
     invariant every link: Link { links.has(link) == is_made_by(link, flows[..at], run) }
+    invariant has_no_repeats(links)
+    invariant every number: Int {
+      carried_to(links, run, number) <= inflow(flows[..at], Label(number))
+    }
 
     if flow.kind == :carried and flow.from is some(from) and flow.to is some(to) {
       links.push(Link { run, from, to, size: flow.size })
@@ -181,7 +266,7 @@ fn add_links(edit lives: List<Life>, links: [Link]) {
 // Every link, in the order of their runs.
 internal fn Lineage.links_by_run(self) -> List<Link> {
   claim is_permutation(result, @links)
-  claim every j in 1..result.size { result[j - 1].run <= result[j].run }
+  claim is_by_run(result)
 
   var links = List<Link>()
   for index, life in @lives {
@@ -197,6 +282,27 @@ internal fn Lineage.links_by_run(self) -> List<Link> {
   links
 }
 
+// How many items the last run carried to the label at this index. A damaged file's sizes may not
+// fit in an Int together.
+internal fn Lineage.last_carried_to(self, index: Int) -> i128 {
+  claim result == carried_to(@links, @run_count, index + 1)
+
+  @lives[index].parents.sum(link => if link.run == @run_count { i128(link.size) } else { 0 })
+}
+
+// What's true of a lineage's links doesn't depend on their order.
+pub proof fn fits_in_any_order(lineage: Lineage, lives: [Life], links: [Link]) {
+  require same_spans(lives, lineage.lives), is_permutation(links, lineage.links)
+  claim spans_fit(lives, lineage.run_count) and links_fit(links, lives, lineage.run_count)
+  claim every number: Int {
+    carried_to(links, lineage.run_count, number)
+      == carried_to(lineage.links, lineage.run_count, number)
+  }
+
+  permutation_all_pairs(links, lineage.links, (a, b) => not is_repeat(a, b))
+  prove every link in links { lineage.links.has(link) }
+}
+
 // Rebuilds a lineage from its lives, which have no links yet, and its links in the order of their
 // runs. Returns none if their runs don't fit together.
 internal fn Lineage.restore(run_count: Size, take lives: List<Life>, links: [Link]) -> Lineage? {
@@ -207,27 +313,67 @@ internal fn Lineage.restore(run_count: Size, take lives: List<Life>, links: [Lin
       and restored.links == links
   }
 
-  // No tracker lives this long, and a damaged count near the type's limit would overflow later.
-  if run_count > 1 << 48 { return none }
+  claim (result is not none)
+    == (run_count <= max_runs
+      and spans_fit(old lives, run_count)
+      and links_fit(links, old lives, run_count)
+      and is_by_run(links))
+
+  if run_count > max_runs or not allows_spans(lives, run_count) { return none }
+  if not allows_links(lives, run_count, links) { return none }
+  spec bare = lives
+  add_links(edit lives, links)
+  prove every link in links { could_link(lives, link) == could_link(bare, link) }
+  Lineage { run_count, lives, links: proof_only(links) }
+}
+
+// No tracker lives this long, and a damaged count near the type's limit would overflow later.
+pub const max_runs = 1 << 48
+
+pub spec fn is_by_run(links: [Link]) -> Bool {
+  every j in 1..links.size { links[j - 1].run <= links[j].run }
+}
+
+fn allows_spans(lives: [Life], run_count: Size) -> Bool {
+  claim result == spans_fit(lives, run_count)
+
   for index, life in lives {
+    invariant spans_fit(lives[..index], run_count)
+
     earliest = if index == 0 { 1 } else { lives[index - 1].first_run }
-    if not earliest <= life.first_run <= run_count { return none }
-    if life.retired_in is some(run) and not life.first_run < run <= run_count { return none }
+    if not earliest <= life.first_run <= run_count { return false }
+    if life.retired_in is some(run) and not life.first_run < run <= run_count { return false }
   }
 
+  true
+}
+
+fn allows_links(lives: [Life], run_count: Size, links: [Link]) -> Bool {
+  proved require spans_fit(lives, run_count)
+  claim result == (links_fit(links, lives, run_count) and is_by_run(links))
+
   var last_run = 1, seen = Set<(Int, Label, Label)>()
-  for link in links {
-    if not last_run <= link.run <= run_count or not allows(lives, link) { return none }
-    if not seen.add((link.run, link.from, link.to)) { return none }
+  for at, link in links {
+    invariant last_run == if at == 0 { 1 } else { links[at - 1].run }
+    invariant last_run >= 1
+    invariant links_fit(links[..at], lives, run_count) and is_by_run(links[..at])
+    invariant every it in links[..at] { seen.has((it.run, it.from, it.to)) }
+    invariant every key in seen {
+      any it in links[..at] { key == (it.run, it.from, it.to) }
+    }
+
+    if not last_run <= link.run <= run_count or not allows(lives, link) { return false }
+    if not seen.add((link.run, link.from, link.to)) { return false }
     last_run = link.run
   }
 
-  add_links(edit lives, links)
-  Lineage { run_count, lives, links: proof_only(links) }
+  true
 }
 
 // Whether a run could have made this link. It never links two labels that both carry on through it.
 fn allows(lives: [Life], link: Link) -> Bool {
+  claim result == could_link(lives, link)
+
   if not (1 <= Int(link.from) <= lives.size and 1 <= Int(link.to) <= lives.size) { return false }
   from = lives[Int(link.from) - 1]
   to = lives[Int(link.to) - 1]

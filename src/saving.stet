@@ -23,31 +23,45 @@ pub data SavedLabel<Item: Owned> {
 pub Tracker<Item: Key + Ordered + Owned + Copy> is StandIn {
   fn stand_in(self) -> Saved<Item> {
     claim is_saved_form(result, self)
+    claim is_consistent(result)
 
-    Saved {
+    saved = Saved {
       run_count: @lineage.run_count,
       label_count: @lineage.label_count(),
       labels: saved_labels(@lineage.lives, @labels),
       links: @lineage.links_by_run(),
     }
+
+    proof saved_form_is_consistent(saved, self)
+    saved
   }
 
   rejection = "must be a tracker whose labels, members and links agree"
 
   fn from_stand_in(take saved: Saved<Item>) -> Tracker<Item>? {
     claim if result is some(tracker) { is_saved_form(old saved, tracker) }
+    claim (result is not none) == (is_consistent(old saved) and old saved.run_count <= max_runs)
 
     if saved.label_count != saved.labels.size { return none }
     labels = try read_labels(saved.labels)
     lives =
       saved.labels.map(entry => Life { first_run: entry.first_run, retired_in: entry.retired_in })
+    prove lives == lives_of(saved.labels)
     lineage = try Lineage.restore(saved.run_count, lives, saved.links)
 
     // The items that the last run carried to a label can't have gone anywhere since.
-    for index, life in lineage.lives {
-      carried =
-        life.parents.sum(link => if link.run == saved.run_count { i128(link.size) } else { 0 })
-      if carried > saved.labels[index].members.size { return none }
+    for index, entry in saved.labels {
+      invariant every at in 0..index {
+        carried_to(saved.links, saved.run_count, at + 1) <= saved.labels[at].members.size
+      }
+
+      if lineage.last_carried_to(index) > entry.members.size { return none }
+    }
+
+    prove every index, entry in saved.labels {
+      entry.members.size == size_of(labels, Label(index + 1))
+    } by {
+      members_are_counted(saved.labels, labels, index)
     }
 
     Tracker { labels, lineage }
@@ -64,6 +78,76 @@ pub spec fn is_saved_form<Item: Key + Ordered + Owned + Copy>(
     and lists_spans(saved.labels, tracker.lineage.lives)
     and lists_members(saved.labels, tracker.labels)
     and is_permutation(saved.links, tracker.lineage.links)
+}
+
+// Whether the saved form's labels, members, runs and links agree with each other.
+pub spec fn is_consistent<Item: Key + Owned + Copy>(saved: Saved<Item>) -> Bool {
+  saved.label_count == saved.labels.size
+    and entries_fit(saved.labels)
+    and spans_fit(lives_of(saved.labels), saved.run_count)
+    and links_fit(saved.links, lives_of(saved.labels), saved.run_count)
+    and is_by_run(saved.links)
+    and every index, entry in saved.labels {
+      carried_to(saved.links, saved.run_count, index + 1) <= entry.members.size
+    }
+}
+
+// Whether the labels count up from 1, just the retired ones have no members, and no item is given
+// twice.
+spec fn entries_fit<Item: Key + Owned + Copy>(entries: [SavedLabel<Item>]) -> Bool {
+  every index, entry in entries {
+    Int(entry.label) == index + 1
+      and entry.members.is_empty() == (entry.retired_in is not none)
+      and entry.members.all_distinct(item => item)
+      and every earlier in 0..index {
+        every item in entry.members { not entries[earlier].members.has(item) }
+      }
+  }
+}
+
+spec fn lives_of<Item: Owned>(entries: [SavedLabel<Item>]) -> [Life] {
+  entries.map(entry => Life { first_run: entry.first_run, retired_in: entry.retired_in })
+}
+
+proof fn saved_form_is_consistent<Item: Key + Ordered + Owned + Copy>(
+  saved: Saved<Item>,
+  tracker: Tracker<Item>,
+) {
+  require is_saved_form(saved, tracker), is_by_run(saved.links)
+  require every entry in saved.labels { entry.members.all_distinct(item => item) }
+  claim is_consistent(saved)
+
+  lineage = tracker.lineage
+  prove every index, entry in saved.labels {
+    entry.members.size == size_of(tracker.labels, Label(index + 1))
+  } by {
+    members_are_counted(saved.labels, tracker.labels, index)
+  }
+
+  prove every entry in saved.labels {
+    entry.members.is_empty() or tracker.labels.get(entry.members[0]) == entry.label
+  }
+
+  prove entries_fit(saved.labels)
+  prove same_spans(lives_of(saved.labels), lineage.lives)
+  fits_in_any_order(lineage, lives_of(saved.labels), saved.links)
+}
+
+proof fn members_are_counted<Item: Key + Owned + Copy>(
+  entries: [SavedLabel<Item>],
+  labels: Map<Item, Label>,
+  index: Int,
+) {
+  require lists_members(entries, labels),
+    0 <= index < entries.size,
+    Int(entries[index].label) == index + 1
+  require entries[index].members.all_distinct(item => item)
+  claim entries[index].members.size == size_of(labels, Label(index + 1))
+
+  members = entries[index].members
+  labeled = labels.entry_list().filter(entry => entry.value == Label(index + 1))
+  pigeonhole(labeled, entry => entry.key, members)
+  pigeonhole(members, item => item, labeled.map(entry => entry.key))
 }
 
 spec fn lists_spans<Item: Owned>(entries: [SavedLabel<Item>], lives: [Life]) -> Bool {
@@ -91,6 +175,7 @@ fn saved_labels<Item: Key + Owned + Copy>(
   labels: Map<Item, Label>,
 ) -> List<SavedLabel<Item>> {
   claim lists_spans(result, lives) and lists_members(result, labels)
+  claim every entry in result { entry.members.all_distinct(item => item) }
 
   var entries = List<SavedLabel<Item>>()
   for index, life in lives {
@@ -103,6 +188,7 @@ fn saved_labels<Item: Key + Owned + Copy>(
 
   for item, label in labels {
     invariant lists_spans(entries, lives)
+    invariant every entry in entries { entry.members.all_distinct(it => it) }
     invariant every entry in entries {
       every it in entry.members { labels.get(it) == entry.label and not _rest.has(it) }
     }
@@ -118,9 +204,9 @@ fn saved_labels<Item: Key + Owned + Copy>(
   entries
 }
 
-// Returns each item's label. It's none unless the labels count up from 1, just the retired ones
-// have no members, and no item is given twice.
+// Returns each item's label.
 fn read_labels<Item: Key + Owned + Copy>(entries: [SavedLabel<Item>]) -> Map<Item, Label>? {
+  claim (result is not none) == entries_fit(entries)
   claim if result is some(labels) {
     lists_members(entries, labels) and every index, entry in entries {
       Int(entry.label) == index + 1 and (entry.retired_in is none) == is_used(labels, entry.label)
@@ -130,9 +216,7 @@ fn read_labels<Item: Key + Owned + Copy>(entries: [SavedLabel<Item>]) -> Map<Ite
   var labels = Map<Item, Label>()
   for index, entry in entries {
     invariant lists_members(entries[..index], labels)
-    invariant every at, it in entries[..index] {
-      Int(it.label) == at + 1 and it.members.is_empty() == (it.retired_in is not none)
-    }
+    invariant entries_fit(entries[..index])
 
     if Int(entry.label) != index + 1 { return none }
     if entry.members.is_empty() != (entry.retired_in is not none) { return none }
@@ -152,14 +236,16 @@ fn add_members<Item: Key + Owned + Copy>(
   members: [Item],
   label: Label,
 ) -> Bool {
+  claim result
+    == (members.all_distinct(item => item) and every item in members { not (old labels).has(item) })
   claim if result {
-    (every item in members { not (old labels).has(item) and labels.get(item) == label })
-      and every item: Item {
-        members.has(item) or labels.get(item) == (old labels).get(item)
-      }
+    (every item in members { labels.get(item) == label }) and every item: Item {
+      members.has(item) or labels.get(item) == (old labels).get(item)
+    }
   }
 
   for at, next in members {
+    invariant members[..at].all_distinct(item => item)
     invariant every item in members[..at] {
       not (old labels).has(item) and labels.get(item) == label
     }

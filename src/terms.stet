@@ -231,3 +231,8 @@ pub spec fn lists_events(events: [Event], flows: [Flow]) -> Bool {
       every i in 0..j { events[i] != events[j] }
     }
 }
+
+// How many items the flows bring to this label.
+pub spec fn inflow(flows: [Flow], label: Label) -> Int {
+  flows.sum(flow => if flow.to == label { flow.size } else { 0 })
+}

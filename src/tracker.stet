@@ -3,16 +3,19 @@ part saving
 
 import bytes { Bytes }
 import json { Json }
-import ./flows { find_flows, flows_show_use }
+import ./flows { Flow, find_flows, flows_show_use, inflow_is_size }
 import ./grouping { Grouping }
 import ./label { Label }
-import ./lineage { Life, Lineage, Link, ends_in, is_made_by, same_spans }
+import ./lineage {
+  Life, Lineage, Link, carried_to, could_follow, ends_in, fits_in_any_order, is_by_run, is_made_by,
+  links_fit, max_runs, same_spans, spans_fit,
+}
 import ./matching { choose_labels }
 import ./options { Options }
 import ./report { Report, make_report }
 import ./terms {
   accounts_for, has_right_kind, is_one_to_one, is_used, lists_changes, lists_difference,
-  lists_events, qualifies, really_changed,
+  lists_events, qualifies, really_changed, size_of,
 }
 
 pub type Tracker<Item: Key + Ordered + Owned + Copy> {
@@ -24,6 +27,10 @@ pub type Tracker<Item: Key + Ordered + Owned + Copy> {
   // A label that was given out is marked as retired exactly when no item has it.
   claim every index, life in @lineage.lives {
     (life.retired_in is none) == is_used(@labels, Label(index + 1))
+  }
+  // The last run carried no more items to a label than it has.
+  claim every index, _ in @lineage.lives {
+    carried_to(@lineage.links, @lineage.run_count, index + 1) <= size_of(@labels, Label(index + 1))
   }
 
 pub fn Tracker.new() -> Tracker<Item> { Tracker { labels: Map(), lineage: Lineage.new() } }
@@ -110,13 +117,20 @@ pub fn Tracker.advance<Item: Key + Ordered + Owned + Copy, Group: Key + Owned + 
   labels = choose_labels(@labels, today.group_of, first_unused, options)
   after = relabeled(today.group_of, labels)
   flows = find_flows(@labels, after, options)
-  @lineage.record(labels.values().max() else Label(0), flows)
+  highest = labels.values().max() else Label(0)
+  prove every _, label in labels { is_used(after, label) }
+  prove every _, label in after {
+    label <= highest and (Int(label) > used or is_used(before, label))
+  }
+
+  prove every number in used + 1..=Int(highest) { is_used(labels, Label(number)) }
+  prove every number in used + 1..=Int(highest) { is_used(after, Label(number)) }
+  proof flows_follow(self, after, flows, highest, options)
+  @lineage.record(highest, flows)
 
   // The lineage now counts every label in use, so the next run's new labels are past them all.
   prove every _, label in labels { 1 <= Int(label) <= @lineage.label_count() }
 
-  prove every number in used + 1..=@lineage.label_count() { is_used(labels, Label(number)) }
-  prove every _, label in labels { is_used(after, label) }
   prove every index, _ in @lineage.lives { index < used or is_used(after, Label(index + 1)) }
   prove every index, _ in @lineage.lives {
     ends_in(flows, index + 1)
@@ -125,14 +139,50 @@ pub fn Tracker.advance<Item: Key + Ordered + Owned + Copy, Group: Key + Owned + 
     flows_show_use(flows, @labels, after, Label(index + 1))
   }
 
-  prove every _, label in after { Int(label) > used or is_used(before, label) }
   prove every index, life in @lineage.lives {
     (life.retired_in is none) == is_used(after, Label(index + 1))
+  }
+
+  prove every index, _ in @lineage.lives {
+    carried_to(@lineage.links, @lineage.run_count, index + 1) <= size_of(after, Label(index + 1))
+  } by {
+    inflow_is_size(flows, @labels, after, Label(index + 1))
   }
 
   report = make_report(@labels, after, labels, flows)
   @labels = after
   report
+}
+
+proof fn flows_follow<Item: Key + Ordered + Owned + Copy>(
+  tracker: Tracker<Item>,
+  after: Map<Item, Label>,
+  flows: [Flow],
+  highest: Label,
+  options: Options,
+) {
+  require accounts_for(flows, tracker.labels, after)
+  require every flow in flows { has_right_kind(flow, tracker.labels, after, options) }
+  require every _, label in after {
+    label <= highest
+      and (Int(label) > tracker.lineage.label_count() or is_used(tracker.labels, label))
+  }
+
+  claim could_follow(flows, tracker.lineage.lives, highest)
+
+  prove every flow in flows {
+    if flow.from is some(from) {
+      is_used(tracker.labels, from) and ends_in(flows, Int(from)) == not is_used(after, from)
+    }
+  } by {
+    flows_show_use(flows, tracker.labels, after, flow.from else highest)
+  }
+
+  prove every flow in flows {
+    if flow.to is some(to) { is_used(after, to) }
+  } by {
+    flows_show_use(flows, tracker.labels, after, flow.to else highest)
+  }
 }
 
 fn relabeled<Item: Key + Owned + Copy, Group: Key + Owned>(
