@@ -280,3 +280,10 @@ proof fn split_is_linked(
 pub proof fn current_means_used(tracker: Tracker<Text>, label: Label) {
   claim tracker.lineage.is_current(label) == is_used(tracker.labels, label)
 }
+
+// A generic function is only proved for the types that it's called with.
+pub fn grouping_of_lists(groups: [List<Text>]) -> Grouping<Text, Int> {
+  Grouping.of_lists<Text>(groups)
+}
+
+pub fn grouping_of_rows(rows: [(Text, Int)]) -> Grouping<Text, Int> { Grouping.of_rows(rows) }

@@ -15,14 +15,31 @@ pub InTwoGroups<Item: Owned + Shown, Group: Owned + Shown> is Shown {
 pub fn Grouping.new() -> Grouping<Item, Group> { Grouping { group_of: Map() } }
 
 pub fn Grouping.of_map(take group_of: Map<Item, Group>) -> Grouping<Item, Group> {
+  claim result.group_of == old group_of
+
   Grouping { group_of }
 }
 
 // Makes a grouping from rows of an item and its group.
 pub fn Grouping.of_rows(rows: [(Item, Group)]) -> Grouping<Item, Group>
     fails InTwoGroups<Item, Group> {
+  claim fails == any a in rows {
+    any b in rows { a.0 == b.0 and a.1 != b.1 }
+  }
+
+  claim if succeeds {
+    (every row in rows { result.group_of.get(row.0) == row.1 })
+      and every item, group in result.group_of { rows.has((item, group)) }
+  }
+
   var grouping = Grouping<Item, Group>.new()
-  for (item, group) in rows { grouping.add(item, group) }
+  for at, (item, group) in rows {
+    invariant every row in rows[..at] { grouping.group_of.get(row.0) == row.1 }
+    invariant every it, name in grouping.group_of { rows[..at].has((it, name)) }
+
+    grouping.add(item, group)
+  }
+
   grouping
 }
 
@@ -30,9 +47,37 @@ pub fn Grouping.of_rows(rows: [(Item, Group)]) -> Grouping<Item, Group>
 // list. One that has no members is no group at all, and gets no label.
 pub fn Grouping.of_lists<Item: Key + Owned + Copy>(groups: [List<Item>]) -> Grouping<Item, Int>
     fails InTwoGroups<Item, Int> {
+  claim fails == any j in 0..groups.size {
+    any i in 0..j { groups[j].any(item => groups[i].has(item)) }
+  }
+
+  claim if succeeds {
+    (every position, members in groups {
+      every item in members { result.group_of.get(item) == position }
+    })
+      and every item, position in result.group_of {
+        0 <= position < groups.size and groups[position].has(item)
+      }
+  }
+
   var grouping = Grouping<Item, Int>.new()
   for position, members in groups {
-    for item in members { grouping.add(item, position) }
+    invariant every i in 0..position {
+      every it in groups[i] { grouping.group_of.get(it) == i }
+    }
+
+    invariant every it, i in grouping.group_of { 0 <= i < position and groups[i].has(it) }
+
+    for at, item in members {
+      invariant every i in 0..position {
+        every it in groups[i] { grouping.group_of.get(it) == i }
+      }
+
+      invariant every it in members[..at] { grouping.group_of.get(it) == position }
+      invariant every it, i in grouping.group_of { 0 <= i <= position and groups[i].has(it) }
+
+      grouping.add(item, position)
+    }
   }
 
   grouping
