@@ -24,6 +24,7 @@ pub Tracker<Item: Key + Ordered + Owned + Copy> is StandIn {
   fn stand_in(self) -> Saved<Item> {
     claim is_saved_form(result, self)
     claim is_consistent(result)
+    claim never panics
 
     saved = Saved {
       run_count: @lineage.run_count,
@@ -40,6 +41,7 @@ pub Tracker<Item: Key + Ordered + Owned + Copy> is StandIn {
 
   fn from_stand_in(take saved: Saved<Item>) -> Tracker<Item>? {
     claim if result is some(tracker) { is_saved_form(old saved, tracker) }
+    claim never panics
     claim (result is not none) == (is_consistent(old saved) and old saved.run_count <= max_runs)
 
     if saved.label_count != saved.labels.size { return none }
