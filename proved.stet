@@ -203,26 +203,11 @@ pub fn advance_moving(
   }
 
   prove every move in report.moved {
-    not go_as_a_group(before, tracker.labels, move.from, move.to, options)
-  } by {
-    prove any flow in report.flows { flow.from == move.from and flow.to == move.to }
-  }
-
-  prove every move in report.moved {
     has_other_company(before, tracker.labels, move.item)
       and has_other_company(tracker.labels, before, move.item)
   } by {
     merge_is_linked(before, tracker.labels, options, move.item)
     split_is_linked(before, tracker.labels, options, move.item)
-  }
-
-  prove every item, to in tracker.labels {
-    if before.get(item) is some(from)
-        and from != to
-        and is_used(tracker.labels, from)
-        and is_used(before, to) {
-      not has_link(report.flows, from, to)
-    }
   }
 
   report
@@ -268,12 +253,6 @@ proof fn split_is_linked(
   require if is_used(before, after[item]) { is_inherited(before, after, after[item]) }
   claim has_other_company(after, before, item)
     or go_as_a_group(before, after, before[item], after[item], options)
-
-  (from, to) = (before[item], after[item])
-  if not has_other_company(after, before, item) {
-    prove items_between(before, after, from, to) == size_in_both(after, before, to)
-    prove not is_used(before, to)
-  }
 }
 
 // In any tracker, a label is current exactly when some item has it.

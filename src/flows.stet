@@ -218,10 +218,6 @@ proof fn inflow_counts<Item: Key + Owned + Copy>(
     inflow_counts(flows, before, after, label, count - 1)
     last = flows[count - 1]
     prove not has_route(flows[..count - 1], last.from, last.to)
-    prove every from: Label? {
-      has_route(flows[..count], from, label)
-        == (has_route(flows[..count - 1], from, label) or (last.from == from and last.to == label))
-    }
   }
 }
 

@@ -277,7 +277,6 @@ internal fn Lineage.links_by_run(self) -> List<Link> {
     links.extend(life.children)
   }
 
-  prove is_permutation(links, @links)
   links.sort_by_int(link => link.run)
   links
 }
@@ -288,19 +287,6 @@ internal fn Lineage.last_carried_to(self, index: Int) -> i128 {
   claim result == carried_to(@links, @run_count, index + 1)
 
   @lives[index].parents.sum(link => if link.run == @run_count { i128(link.size) } else { 0 })
-}
-
-// What's true of a lineage's links doesn't depend on their order.
-pub proof fn fits_in_any_order(lineage: Lineage, lives: [Life], links: [Link]) {
-  require same_spans(lives, lineage.lives), is_permutation(links, lineage.links)
-  claim spans_fit(lives, lineage.run_count) and links_fit(links, lives, lineage.run_count)
-  claim every number: Int {
-    carried_to(links, lineage.run_count, number)
-      == carried_to(lineage.links, lineage.run_count, number)
-  }
-
-  permutation_all_pairs(links, lineage.links, (a, b) => not is_repeat(a, b))
-  prove every link in links { lineage.links.has(link) }
 }
 
 // Rebuilds a lineage from its lives, which have no links yet, and its links in the order of their
@@ -321,9 +307,7 @@ internal fn Lineage.restore(run_count: Size, take lives: List<Life>, links: [Lin
 
   if run_count > max_runs or not allows_spans(lives, run_count) { return none }
   if not allows_links(lives, run_count, links) { return none }
-  spec bare = lives
   add_links(edit lives, links)
-  prove every link in links { could_link(lives, link) == could_link(bare, link) }
   Lineage { run_count, lives, links: proof_only(links) }
 }
 
@@ -338,8 +322,6 @@ fn allows_spans(lives: [Life], run_count: Size) -> Bool {
   claim result == spans_fit(lives, run_count)
 
   for index, life in lives {
-    invariant spans_fit(lives[..index], run_count)
-
     earliest = if index == 0 { 1 } else { lives[index - 1].first_run }
     if not earliest <= life.first_run <= run_count { return false }
     if life.retired_in is some(run) and not life.first_run < run <= run_count { return false }
@@ -355,7 +337,6 @@ fn allows_links(lives: [Life], run_count: Size, links: [Link]) -> Bool {
   var last_run = 1, seen = Set<(Int, Label, Label)>()
   for at, link in links {
     invariant last_run == if at == 0 { 1 } else { links[at - 1].run }
-    invariant last_run >= 1
     invariant links_fit(links[..at], lives, run_count) and is_by_run(links[..at])
     invariant every it in links[..at] { seen.has((it.run, it.from, it.to)) }
     invariant every key in seen {

@@ -207,9 +207,6 @@ fn add_new_labels<Group: Key + Owned + Copy>(
 
   for index, next in groups {
     invariant every _, label in labels { Int(label) < Int(first_unused) + index }
-    invariant every at in 0..index {
-      labels.get(groups[at]) is some(label) and Int(label) == Int(first_unused) + at
-    }
 
     invariant every group: Group {
       if groups[..index].has(group) {

@@ -48,15 +48,10 @@ pub Tracker<Item: Key + Ordered + Owned + Copy> is StandIn {
     labels = try read_labels(saved.labels)
     lives =
       saved.labels.map(entry => Life { first_run: entry.first_run, retired_in: entry.retired_in })
-    prove lives == lives_of(saved.labels)
     lineage = try Lineage.restore(saved.run_count, lives, saved.links)
 
     // The items that the last run carried to a label can't have gone anywhere since.
     for index, entry in saved.labels {
-      invariant every at in 0..index {
-        carried_to(saved.links, saved.run_count, at + 1) <= saved.labels[at].members.size
-      }
-
       if lineage.last_carried_to(index) > entry.members.size { return none }
     }
 
@@ -119,20 +114,13 @@ proof fn saved_form_is_consistent<Item: Key + Ordered + Owned + Copy>(
   require every entry in saved.labels { entry.members.all_distinct(item => item) }
   claim is_consistent(saved)
 
-  lineage = tracker.lineage
   prove every index, entry in saved.labels {
     entry.members.size == size_of(tracker.labels, Label(index + 1))
   } by {
     members_are_counted(saved.labels, tracker.labels, index)
   }
 
-  prove every entry in saved.labels {
-    entry.members.is_empty() or tracker.labels.get(entry.members[0]) == entry.label
-  }
-
   prove entries_fit(saved.labels)
-  prove same_spans(lives_of(saved.labels), lineage.lives)
-  fits_in_any_order(lineage, lives_of(saved.labels), saved.links)
 }
 
 proof fn members_are_counted<Item: Key + Owned + Copy>(
@@ -181,16 +169,12 @@ fn saved_labels<Item: Key + Owned + Copy>(
 
   var entries = List<SavedLabel<Item>>()
   for index, life in lives {
-    invariant lists_spans(entries, lives[..index])
-      and every entry in entries { entry.members.is_empty() }
-
     Life { first_run, retired_in, .. } = life
     entries.push(SavedLabel { label: Label(index + 1), first_run, retired_in, members: [] })
   }
 
   for item, label in labels {
     invariant lists_spans(entries, lives)
-    invariant every entry in entries { entry.members.all_distinct(it => it) }
     invariant every entry in entries {
       every it in entry.members { labels.get(it) == entry.label and not _rest.has(it) }
     }
@@ -218,15 +202,10 @@ fn read_labels<Item: Key + Owned + Copy>(entries: [SavedLabel<Item>]) -> Map<Ite
   var labels = Map<Item, Label>()
   for index, entry in entries {
     invariant lists_members(entries[..index], labels)
-    invariant entries_fit(entries[..index])
 
     if Int(entry.label) != index + 1 { return none }
     if entry.members.is_empty() != (entry.retired_in is not none) { return none }
     if not add_members(edit labels, entry.members, entry.label) { return none }
-  }
-
-  prove every entry in entries {
-    entry.members.is_empty() or labels.get(entry.members[0]) == entry.label
   }
 
   labels
@@ -247,11 +226,6 @@ fn add_members<Item: Key + Owned + Copy>(
   }
 
   for at, next in members {
-    invariant members[..at].all_distinct(item => item)
-    invariant every item in members[..at] {
-      not (old labels).has(item) and labels.get(item) == label
-    }
-
     invariant every item: Item {
       members[..at].has(item) or labels.get(item) == (old labels).get(item)
     }

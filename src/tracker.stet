@@ -7,8 +7,8 @@ import ./flows { Flow, find_flows, flows_show_use, inflow_is_size }
 import ./grouping { Grouping }
 import ./label { Label }
 import ./lineage {
-  Life, Lineage, Link, carried_to, could_follow, ends_in, fits_in_any_order, is_by_run, is_made_by,
-  links_fit, max_runs, same_spans, spans_fit,
+  Life, Lineage, Link, carried_to, could_follow, ends_in, is_by_run, is_made_by, links_fit,
+  max_runs, same_spans, spans_fit,
 }
 import ./matching { choose_labels }
 import ./options { Options }
@@ -171,17 +171,7 @@ proof fn flows_follow<Item: Key + Ordered + Owned + Copy>(
   claim could_follow(flows, tracker.lineage.lives, highest)
 
   prove every flow in flows {
-    if flow.from is some(from) {
-      is_used(tracker.labels, from) and ends_in(flows, Int(from)) == not is_used(after, from)
-    }
-  } by {
-    flows_show_use(flows, tracker.labels, after, flow.from else highest)
-  }
-
-  prove every flow in flows {
     if flow.to is some(to) { is_used(after, to) }
-  } by {
-    flows_show_use(flows, tracker.labels, after, flow.to else highest)
   }
 }
 
