@@ -43,48 +43,56 @@ pub fn make_report<Item: Key + Ordered + Owned + Copy, Group: Key + Owned>(
   claim lists_difference(result.left, before, after)
   claim lists_events(result.events, result.flows)
 
-  (changed, joined) = changes_and_arrivals(before, after)
-  (carried, moved) = split_by_link(changed, flows)
-  left = departures(before, after)
-  Report { labels, events: find_events(flows), flows, moved, carried, joined, left }
+  // This comes first, so that its maps are freed before the lists grow.
+  events = find_events(flows)
+  (moved, carried, joined) = changes_and_arrivals(before, after, flows)
+  Report { labels, events, flows, moved, carried, joined, left: departures(before, after) }
 }
 
-// Returns the items whose label changed, and those that had none. It finds both in one pass, since
+// Returns the items that moved, were carried and joined. It finds them all in one pass, since
 // looking the items up is most of the work.
 fn changes_and_arrivals<Item: Key + Ordered + Owned + Copy>(
   before: Map<Item, Label>,
   after: Map<Item, Label>,
-) -> (List<Move<Item>>, List<Member<Item>>) {
-  claim really_changed(result.0, before, after) and is_in_order(result.0)
-  claim every item, to in after {
-    if before.get(item) is some(from) and from != to {
-      any move in result.0 { move.item == item }
-    }
+  flows: [Flow],
+) -> (List<Move<Item>>, List<Move<Item>>, List<Member<Item>>) {
+  claim really_changed(result.0, before, after) and really_changed(result.1, before, after)
+  claim lists_changes(result.0, before, after, flows, is_linked: false)
+  claim lists_changes(result.1, before, after, flows, is_linked: true)
+  claim lists_difference(result.2, after, before)
+
+  links = Set.of(flows.filter_map(flow => flow.link()))
+  prove every from: Label {
+    every to: Label { links.has((from, to)) == has_link(flows, from, to) }
   }
 
-  claim lists_difference(result.1, after, before)
-
-  var changed = List<Move<Item>>(), joined = List<Member<Item>>()
+  var moved = List<Move<Item>>(), carried = List<Move<Item>>(), joined = List<Member<Item>>()
   for item, to in after {
-    invariant every move in changed { not _rest.has(move.item) }
-    invariant every member in joined { not _rest.has(member.item) }
-    invariant really_changed(changed, before, after)
-    invariant every member in joined {
-      after.get(member.item) == member.label and not before.has(member.item)
+    invariant really_changed(moved, before, after) and has_no_repeats(moved)
+    invariant really_changed(carried, before, after) and has_no_repeats(carried)
+    invariant every move in moved {
+      not _rest.has(move.item) and not links.has((move.from, move.to))
     }
 
-    invariant every j in 0..changed.size {
-      every i in 0..j { changed[i].item != changed[j].item }
+    invariant every move in carried { not _rest.has(move.item) and links.has((move.from, move.to)) }
+    invariant every it, label in after {
+      if not _rest.has(it) and before.get(it) is some(from) and from != label {
+        if links.has((from, label)) {
+          any move in carried { move.item == it }
+        } else {
+          any move in moved { move.item == it }
+        }
+      }
+    }
+
+    invariant every member in joined {
+      not _rest.has(member.item)
+        and after.get(member.item) == member.label
+        and not before.has(member.item)
     }
 
     invariant every j in 0..joined.size {
       every i in 0..j { joined[i].item != joined[j].item }
-    }
-
-    invariant every it, label in after {
-      if not _rest.has(it) and before.get(it) is some(from) and from != label {
-        any move in changed { move.item == it }
-      }
     }
 
     invariant every it, _ in after {
@@ -93,34 +101,31 @@ fn changes_and_arrivals<Item: Key + Ordered + Owned + Copy>(
 
     match before.get(item) {
       none => joined.push(Member { item, label: to })
-      some(from) => if from != to { changed.push(Move { item, from, to }) }
+      some(from) if from == to => {}
+      some(from) if links.has((from, to)) => carried.push(Move { item, from, to })
+      some(from) => moved.push(Move { item, from, to })
     }
   }
 
-  changed.sort_with((a, b) => a.item < b.item)
+  sort_moves(edit moved)
+  sort_moves(edit carried)
   joined.sort_with((a, b) => a.item < b.item)
-  (changed, joined)
+  (moved, carried, joined)
 }
 
-// Returns the moves that went along a link, and the others.
-fn split_by_link<Item: Key + Ordered + Owned + Copy>(
-  take moves: List<Move<Item>>,
-  flows: [Flow],
-) -> (List<Move<Item>>, List<Move<Item>>) {
-  claim result.0 == (old moves).filter(move => has_link(flows, move.from, move.to))
-  claim result.1 == (old moves).filter(move => not has_link(flows, move.from, move.to))
-
-  links = Set.of(flows.filter_map(flow => flow.link()))
-  prove every from: Label {
-    every to: Label { links.has((from, to)) == has_link(flows, from, to) }
+spec fn has_no_repeats<Item: Key + Owned + Copy>(moves: [Move<Item>]) -> Bool {
+  every j in 0..moves.size {
+    every i in 0..j { moves[i].item != moves[j].item }
   }
+}
 
-  var linked = List<Move<Item>>(), others = List<Move<Item>>()
-  for move in take moves {
-    if links.has((move.from, move.to)) { linked.push(move) } else { others.push(move) }
-  }
+fn sort_moves<Item: Key + Ordered + Owned + Copy>(edit moves: List<Move<Item>>) {
+  proved require has_no_repeats(moves)
+  claim is_in_order(moves)
+  claim (every move in moves { (old moves).has(move) })
+    and every move in old moves { moves.has(move) }
 
-  (linked, others)
+  moves.sort_with((a, b) => a.item < b.item)
 }
 
 fn departures<Item: Key + Ordered + Owned + Copy>(
