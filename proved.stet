@@ -3,10 +3,9 @@
 import bytes
 import json
 import ./regroup { Event, Flow, Grouping, Label, Options, Report, Tracker }
-import ./src/lineage { same_spans }
+import ./src/lineage_terms { same_spans }
 import ./src/terms {
-  go_as_a_group, happened, has_link, is_used, items_between, qualifies, shared_by, size_in_both,
-  size_of,
+  go_as_a_group, happened, is_used, items_between, qualifies, shared_by, size_in_both, size_of,
 }
 import ./src/tracker { Saved }
 

@@ -106,40 +106,6 @@ spec fn lives_of<Item: Owned>(entries: [SavedLabel<Item>]) -> [Life] {
   entries.map(entry => Life { first_run: entry.first_run, retired_in: entry.retired_in })
 }
 
-proof fn saved_form_is_consistent<Item: Key + Ordered + Owned + Copy>(
-  saved: Saved<Item>,
-  tracker: Tracker<Item>,
-) {
-  require is_saved_form(saved, tracker), is_by_run(saved.links)
-  require every entry in saved.labels { entry.members.all_distinct(item => item) }
-  claim is_consistent(saved)
-
-  prove every index, entry in saved.labels {
-    entry.members.size == size_of(tracker.labels, Label(index + 1))
-  } by {
-    members_are_counted(saved.labels, tracker.labels, index)
-  }
-
-  prove entries_fit(saved.labels)
-}
-
-proof fn members_are_counted<Item: Key + Owned + Copy>(
-  entries: [SavedLabel<Item>],
-  labels: Map<Item, Label>,
-  index: Int,
-) {
-  require lists_members(entries, labels),
-    0 <= index < entries.size,
-    Int(entries[index].label) == index + 1
-  require entries[index].members.all_distinct(item => item)
-  claim entries[index].members.size == size_of(labels, Label(index + 1))
-
-  members = entries[index].members
-  labeled = labels.entry_list().filter(entry => entry.value == Label(index + 1))
-  pigeonhole(labeled, entry => entry.key, members)
-  pigeonhole(members, item => item, labeled.map(entry => entry.key))
-}
-
 spec fn lists_spans<Item: Owned>(entries: [SavedLabel<Item>], lives: [Life]) -> Bool {
   entries.size == lives.size and every index, entry in entries {
     Int(entry.label) == index + 1

@@ -1,14 +1,14 @@
 // Carries labels from one run to the next.
-part saving
+part saving, lemmas/tracker
 
 import bytes { Bytes }
 import json { Json }
 import ./flows { Flow, find_flows, flows_show_use, inflow_is_size }
 import ./grouping { Grouping }
 import ./label { Label }
-import ./lineage {
-  Life, Lineage, Link, carried_to, could_follow, ends_in, is_by_run, is_made_by, links_fit,
-  max_runs, same_spans, spans_fit,
+import ./lineage { Life, Lineage, Link, max_runs }
+import ./lineage_terms {
+  carried_to, could_follow, ends_in, is_by_run, is_made_by, links_fit, spans_fit,
 }
 import ./matching { choose_labels }
 import ./options { Options }
@@ -152,27 +152,6 @@ pub fn Tracker.advance<Item: Key + Ordered + Owned + Copy, Group: Key + Owned + 
   report = make_report(@labels, after, labels, flows)
   @labels = after
   report
-}
-
-proof fn flows_follow<Item: Key + Ordered + Owned + Copy>(
-  tracker: Tracker<Item>,
-  after: Map<Item, Label>,
-  flows: [Flow],
-  highest: Label,
-  options: Options,
-) {
-  require accounts_for(flows, tracker.labels, after)
-  require every flow in flows { has_right_kind(flow, tracker.labels, after, options) }
-  require every _, label in after {
-    label <= highest
-      and (Int(label) > tracker.lineage.label_count() or is_used(tracker.labels, label))
-  }
-
-  claim could_follow(flows, tracker.lineage.lives, highest)
-
-  prove every flow in flows {
-    if flow.to is some(to) { is_used(after, to) }
-  }
 }
 
 fn relabeled<Item: Key + Owned + Copy, Group: Key + Owned>(
