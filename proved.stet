@@ -101,6 +101,17 @@ pub fn advance_renumbered(
   report
 }
 
+// Conversely, a report only says that it's unchanged if every item has the label that it had.
+pub fn advance_unchanged(
+  edit tracker: Tracker<Text>,
+  today: Grouping<Text, Int>,
+  options: Options,
+) -> Bool {
+  claim if result { tracker.labels == old tracker.labels }
+
+  tracker.advance(today, options).is_unchanged()
+}
+
 proof fn only_continues(flows: [Flow], event: Event) {
   require every flow in flows { flow.from == flow.to and flow.kind == :stayed }
   require every j in 0..flows.size {

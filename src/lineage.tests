@@ -57,4 +57,5 @@ test "an unknown label can't be followed" {
   lineage = lineage_of(["ab"])
   expect lineage.ancestors(Label(0)) fails UnknownLabel { .. }
   expect lineage.successors(Label(2)) fails UnknownLabel { label: Label(2) }
+  expect "{UnknownLabel { label: Label(2) }}" == "label 2 was never given out"
 }

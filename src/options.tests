@@ -14,3 +14,15 @@ test "a share is from 0 to 1" {
   (part, whole) = each((-1, 2), (3, 2), (0, 0), (-1, -2), (1, 4_294_967_296))
   expect Share(part, whole) fails InvalidShare { .. }
 }
+
+test "a refused share says what's allowed" {
+  expect "{InvalidShare { part: 3, whole: 2 }}"
+    == "3/2 isn't a share: it must be from 0 to 1, with a whole of 1 to 4294967295"
+}
+
+// The model and the claims take the shares from the options, so neither would notice a wrong
+// default.
+test "each share is a half by default" {
+  expect Options {}
+    == Options { old_share: Share(1, 2), new_share: Share(1, 2), link_share: Share(1, 2) }
+}
