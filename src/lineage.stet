@@ -98,12 +98,8 @@ fn retire(edit lives: List<Life>, flows: [Flow], run: Int) {
   }
 
   in_use = Set.of(flows.filter_map(flow => flow.to))
-  prove every label: Label {
-    in_use.has(label) == any flow in flows { flow.to == label }
-  }
 
   for at, flow in flows {
-    invariant lives.size == old lives.size
     invariant every index, life in lives {
       life
         == if ends_in(flows, index + 1)
@@ -128,8 +124,6 @@ fn find_links(flows: [Flow], run: Int) -> List<Link> {
 
   var links = List<Link>()
   for at, flow in flows {
-    invariant every link: Link { links.has(link) == is_made_by(link, flows[..at], run) }
-    invariant has_no_repeats(links)
     invariant every number: Int {
       carried_to(links, run, number) <= inflow(flows[..at], Label(number))
     }

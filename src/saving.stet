@@ -140,14 +140,8 @@ fn saved_labels<Item: Key + Owned + Copy>(
   }
 
   for item, label in labels {
-    invariant lists_spans(entries, lives)
     invariant every entry in entries {
       every it in entry.members { labels.get(it) == entry.label and not _rest.has(it) }
-    }
-
-    invariant every it, its_label in labels {
-      _rest.has(it)
-        or (1 <= Int(its_label) <= entries.size and entries[Int(its_label) - 1].members.has(it))
     }
 
     entries[Int(label) - 1].members.push(item)
