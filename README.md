@@ -83,23 +83,66 @@ links, an old group *dissolved* and a new one *appeared*. If two groups are link
 the group *continued* when the label passed, and otherwise was *replaced*. An item whose label changed
 was *carried* if it went along a link, and otherwise it *moved*.
 
+**Saved trackers.** A file is refused unless all of these are true:
+- Its labels count up from 1, none is missing, and none has a later first run than a higher one.
+- Just the retired labels have no members, and no item is given twice.
+- It has at most 2^48 runs. Each label began in one of them, and was retired, if at all, in a later
+  one.
+- Each link has some items, goes from a label of the run before to one of its own run, and retires
+  the first or starts the second. The links are in the order of their runs, and none is given twice.
+- The last run's links carry no more items to a label than it has members.
+
+Other damage isn't noticed, such as a lost member or link, or a wrong size on an earlier run's link.
+
 ## What's proved
 
-These are proved of `Tracker.advance`, for text items and numbered groups, and for all options:
+The proofs are for text items and numbered groups, and for all options. They're the claims on
+`Tracker.advance` and on the types, and the laws in proved.stet.
+
+**Labels**
 - If the groups were only renumbered, every item keeps its label, the report says that it's
-  unchanged, and no item is listed as moved or carried.
+  unchanged, no item is listed, and the only events are continuations. It never says that it's
+  unchanged otherwise.
 - Every group gets a label, and no two get the same one.
 - An old label only passes to a group that has both required shares. A group that has them only gets
   a new label if another group took the old one.
-- Once no item has a label, that label never comes back in a later run of the same tracker.
-- Every item of either run belongs to exactly one flow, and each flow's size is right.
-- An item that's listed as moved or carried did change its label, from and to the ones given.
+- Once no item has a label, that label never comes back, even if the tracker is saved and loaded
+  between runs.
 
-The rest is only tested, mostly against a plain model: which group wins a contested label, the events,
-that the lists of items are complete, whether an item moved or was carried, that the order of the rows
-and the groups' names make no difference, the lineage, building a grouping from rows or lists, and
-that saving and loading lose nothing. A saved tracker is checked as it's loaded, and is refused if its
-labels, members and runs contradict each other. Indexes and sums are checked at run time.
+**Reports**
+- Every item of either run belongs to exactly one flow, and each flow's size is right.
+- The links and the events are exactly those that "How it decides" calls for, and no event is
+  repeated.
+- `moved`, `carried`, `joined` and `left` each have just the items that belong there, once each, in
+  order and with their true labels.
+- An item is only listed as moved if it parted from an old companion and found a new one, both of
+  which are in both runs. So nobody moves because a group just splits, or whole groups merge,
+  whoever joins or leaves.
+- An item that goes between two groups that both keep their labels is always listed as moved.
+
+**The lineage**
+- A label is marked as retired exactly when no item has it.
+- A run adds its new labels, its retirements and a link for each carried flow, and nothing is lost.
+  A label's parents and children are just the links to it and from it.
+
+**Input and saving**
+- A grouping has just the rows or lists that it was given, and is refused only if an item is in two
+  groups.
+- A saved tracker always loads (up to 2^48 runs), with the same labels, first runs, retirements and
+  links. Any other file of that layout loads just if it keeps the rules under "Saved trackers".
+  These two are proved of `Saved`, the record that a tracker is written as. Converting to and from it
+  never panics.
+
+**Only tested,** mostly against a plain model:
+- Which group wins a contested label, which new label a group gets, and the default shares.
+- That the order of the rows and the groups' names make no difference.
+- That an item that moved would also have moved if nobody had joined or left. That has one
+  exception: those items can hand a label to another group (see the first question in NOTES.md).
+- The order of the flows, the events, and a label's links.
+- `ancestors`, `descendants`, `successors` and `compare`.
+- That JSON and bytes write and read a tracker as that record.
+
+The other indexes and sums are checked at run time, and the proofs cover the calls that return.
 
 ## Size
 
