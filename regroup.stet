@@ -11,7 +11,6 @@ import ./src/events
 import ./src/flows
 import ./src/grouping
 import ./src/label
-import ./src/lineage
 import ./src/options
 import ./src/report
 import ./src/tracker
@@ -34,10 +33,10 @@ pub type Member<Item> = report.Member<Item>
 
 // What lasts from run to run.
 pub type Tracker<Item> = tracker.Tracker<Item>
-pub type Lineage = lineage.Lineage
-pub type Life = lineage.Life
-pub type Link = lineage.Link
-pub type UnknownLabel = lineage.UnknownLabel
+pub type Lineage = tracker.Lineage
+pub type Life = tracker.Life
+pub type Link = tracker.Link
+pub type UnknownLabel = tracker.UnknownLabel
 
 pub data Comparison<Item: Owned, Group: Key + Owned> {
   // The labels that yesterday's groups were given, which the report refers to.

@@ -1,11 +1,8 @@
 // The history of every label that has been given out.
-import ./flows { Flow }
-import ./label { Label }
-import ./lineage_terms {
-  carried_to, could_follow, could_link, ends_in, has_distinct_routes, has_no_repeats, holds_links,
-  is_by_run, is_made_by, links_fit, same_spans, spans_fit,
-}
-import ./terms { inflow }
+//
+// It's a part of tracker so that `record` and `restore` can be private. If another module could
+// call them, each importer would have to prove their `proved require`s again, for its own types.
+part of tracker
 
 // In this run, `size` items were carried from one label to another by a split, a merge or a
 // replacement. Items that only switched sides make no link.
@@ -36,7 +33,7 @@ pub type Lineage {
   claim spans_fit(@lives, @run_count)
   claim links_fit(@links, @lives, @run_count)
 
-internal fn Lineage.new() -> Lineage { Lineage {} }
+fn Lineage.new() -> Lineage { Lineage {} }
 
 // How many labels have ever been given out. They're the numbers from 1 to this.
 pub fn Lineage.label_count(self) -> Size { @lives.size }
@@ -53,7 +50,7 @@ pub fn Lineage.is_current(self, label: Label) -> Bool {
 }
 
 // Adds a run, after which labels up to `highest` have been given out.
-internal fn Lineage.record(edit self, highest: Label, flows: [Flow]) {
+fn Lineage.record(edit self, highest: Label, flows: [Flow]) {
   proved require could_follow(flows, @lives, highest)
   claim every number: Int {
     carried_to(@links, @run_count, number) <= inflow(flows, Label(number))
@@ -163,7 +160,7 @@ fn add_links(edit lives: List<Life>, links: [Link]) {
 }
 
 // Every link, in the order of their runs.
-internal fn Lineage.links_by_run(self) -> List<Link> {
+fn Lineage.links_by_run(self) -> List<Link> {
   claim is_permutation(result, @links)
   claim is_by_run(result)
 
@@ -182,7 +179,7 @@ internal fn Lineage.links_by_run(self) -> List<Link> {
 
 // How many items the last run carried to the label at this index. A damaged file's sizes may not
 // fit in an Int together.
-internal fn Lineage.last_carried_to(self, index: Int) -> i128 {
+fn Lineage.last_carried_to(self, index: Int) -> i128 {
   claim result == carried_to(@links, @run_count, index + 1)
 
   @lives[index].parents.sum(link => if link.run == @run_count { i128(link.size) } else { 0 })
@@ -190,7 +187,7 @@ internal fn Lineage.last_carried_to(self, index: Int) -> i128 {
 
 // Rebuilds a lineage from its lives, which have no links yet, and its links in the order of their
 // runs. Returns none if their runs don't fit together.
-internal fn Lineage.restore(run_count: Size, take lives: List<Life>, links: [Link]) -> Lineage? {
+fn Lineage.restore(run_count: Size, take lives: List<Life>, links: [Link]) -> Lineage? {
   proved require holds_links(lives, [])
   claim if result is some(restored) {
     restored.run_count == run_count

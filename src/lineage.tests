@@ -1,6 +1,5 @@
 import ./grouping { Grouping }
 import ./sketch { groups }
-import ./tracker { Tracker }
 
 fn lineage_of(nights: [Str]) -> Lineage {
   var tracker = Tracker<Char>.new()

@@ -1,7 +1,7 @@
 // The terms that the claims about the lineage are written in. The package's code uses none of them.
 import ./flows { Flow }
 import ./label { Label }
-import ./lineage { Life, Link }
+import ./tracker { Life, Link }
 
 // Whether the labels were given out in order, and each was retired, if at all, in a later run.
 pub spec fn spans_fit(lives: [Life], run_count: Int) -> Bool {

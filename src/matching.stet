@@ -15,7 +15,7 @@ pub fn choose_labels<Item: Key + Ordered + Owned + Copy, Group: Key + Owned + Co
   first_unused: Label,
   options: Options,
 ) -> Map<Group, Label> {
-  proved require every _, label in before { label < first_unused }
+  require before.all((_, label) => label < first_unused)
   claim every group: Group { result.has(group) == is_used(today, group) }
 
   claim is_one_to_one(result)

@@ -1,20 +1,20 @@
 // Carries labels from one run to the next.
-part saving, lemmas/tracker
+part lineage, saving, lemmas/tracker
 
 import bytes { Bytes }
 import json { Json }
 import ./flows { Flow, find_flows, flows_show_use, inflow_is_size }
 import ./grouping { Grouping }
 import ./label { Label }
-import ./lineage { Life, Lineage, Link, max_runs }
 import ./lineage_terms {
-  carried_to, could_follow, ends_in, is_by_run, is_made_by, links_fit, spans_fit,
+  carried_to, could_follow, could_link, ends_in, has_distinct_routes, has_no_repeats, holds_links,
+  is_by_run, is_made_by, links_fit, same_spans, spans_fit,
 }
 import ./matching { choose_labels }
 import ./options { Options }
 import ./report { Report, make_report }
 import ./terms {
-  accounts_for, has_right_kind, is_one_to_one, is_used, lists_changes, lists_difference,
+  accounts_for, has_right_kind, inflow, is_one_to_one, is_used, lists_changes, lists_difference,
   lists_events, qualifies, really_changed, size_of,
 }
 
