@@ -23,3 +23,24 @@ test "every pair shifts along by one, so that every overlap ties" {
   report = tracker.advance(grouped_by(item => (item + 1) % count / 2))
   expect report.flows.size == count and report.flows.all(flow => flow.size == 1)
 }
+
+// One large group, apart from the items in low..high, which are each alone.
+fn alone_between(low: Int, high: Int) -> Grouping<Int, Int> {
+  Grouping.of_rows(
+    List.filled_by(4 * count, item => (item, if low <= item < high { item } else { -1 }))
+  )
+}
+
+test "many groups are followed into one that many others had split off" {
+  var tracker = Tracker<Int>.new()
+  for (low, high) in [(0, count), (0, 2 * count), (count, 2 * count)] {
+    _ = tracker.advance(alone_between(low, high))
+  }
+
+  large = Label(count + 1)
+  for number in 1..=count {
+    for run in 0..=2 {
+      expect tracker.lineage.successors(Label(number), run) == [large]
+    }
+  }
+}
