@@ -1,5 +1,5 @@
 // Shapes that would take far too long if any step were quadratic.
-import regroup { Grouping, Label, Tracker }
+import regroup { Grouping, Label, Lineage, Tracker }
 
 const count = 50_000
 
@@ -31,16 +31,33 @@ fn alone_between(low: Int, high: Int) -> Grouping<Int, Int> {
   )
 }
 
-test "many groups are followed into one that many others had split off" {
+// The label of the large group in `busy_lineage`.
+const large = Label(count + 1)
+
+// In run 2, `count` groups split off the large one. In run 3, the labels below it merge into it.
+fn busy_lineage() -> Lineage {
   var tracker = Tracker<Int>.new()
   for (low, high) in [(0, count), (0, 2 * count), (count, 2 * count)] {
     _ = tracker.advance(alone_between(low, high))
   }
 
-  large = Label(count + 1)
+  tracker.lineage
+}
+
+// A search has no need of a label's links from the wrong side of the run that it got there in.
+test "a search forward takes no time over earlier links" {
+  lineage = busy_lineage()
   for number in 1..=count {
-    for run in 0..=2 {
-      expect tracker.lineage.successors(Label(number), run) == [large]
+    for run in 0..=2 { expect lineage.successors(Label(number), run) == [large] }
+    expect lineage.descendants(large, as_of_run: 2).is_empty()
+  }
+}
+
+test "a search back takes no time over later links" {
+  lineage = busy_lineage()
+  for number in 1..=count {
+    for _ in 0..4 {
+      expect lineage.ancestors(Label(Int(large) + number)) == [large]
     }
   }
 }
