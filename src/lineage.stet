@@ -281,17 +281,24 @@ pub fn Lineage.successors(self, label: Label, as_of_run: Int = 0) -> List<Label>
 
 type Direction = forward | back
 
-fn Direction.is_past(self, run: Int, other: Int) -> Bool {
-  match self {
-    :forward => run > other
-    :back => run < other
+// The links that lead on from this run. A long-lived label may have very many others, so they're
+// found by a binary search.
+fn Life.links_past(self, direction: Direction, run: Int) -> [Link] {
+  match direction {
+    :forward => @children[@children.partition_point(link => link.run <= run)..]
+    :back => @parents[..@parents.partition_point(link => link.run < run)]
   }
 }
 
 // A search has got to this label, in this run.
 type Visit { label: Label, run: Int }
 
-fn is_nearer(direction: Direction, a: Visit, b: Visit) -> Bool { direction.is_past(b.run, a.run) }
+fn is_nearer(direction: Direction, a: Visit, b: Visit) -> Bool {
+  match direction {
+    :forward => a.run < b.run
+    :back => a.run > b.run
+  }
+}
 
 // Follows links in the order of time. If A merges into B after C has split off B, then C doesn't
 // come from A. The nearest run is visited first, so a second visit to a label can find nothing
@@ -303,8 +310,7 @@ fn Lineage.follow(self, start: Label, direction: Direction, run: Int) -> List<La
   while pending.pop((a, b) => is_nearer(direction, a, b)) is some(visit) {
     if not seen.add(visit.label) { continue }
     life = @life(visit.label) else panic("a link only has labels that were given out")
-    for link in if direction == :forward { life.children } else { life.parents } {
-      if not direction.is_past(link.run, visit.run) { continue }
+    for link in life.links_past(direction, visit.run) {
       label = if direction == :forward { link.to } else { link.from }
       pending.push(Visit { label, run: link.run }, (a, b) => is_nearer(direction, a, b))
     }
