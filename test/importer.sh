@@ -47,3 +47,22 @@ END
 
 check_types Text Int '[("ann", 7), ("bo", 7), ("cy", 3)]'
 check_types u64 u32 '[(101, 7), (102, 7), (103, 3)]'
+
+# Users copy the nightly job in README.md, so it's run just as it's written there.
+start_project
+sed -n '/^```stet$/,/^```$/p' "$package/README.md" | grep -v '^```' > src/main.stet
+stet needs src/main.stet --fix
+stet accept
+stet release
+for event in appeared continued; do
+  out/main > night.log
+  grep -x "1 $event" night.log
+done
+
+# It mustn't save over a file that holds more than it understands, such as a later version's.
+sed 's/"label":1,/&"name":"loyal",/' segments.json > later.json
+cp later.json segments.json
+if out/main || ! cmp later.json segments.json; then
+  echo "the nightly job didn't refuse a file with an unknown field"
+  exit 1
+fi
