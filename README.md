@@ -15,7 +15,7 @@ import local/regroup { Grouping, Tracker }
 
 fn load() -> Tracker<Text> {
   saved = io.read("segments.json") catch io.Error { reason: :missing, .. } { return Tracker.new() }
-  json.decode<Tracker<Text>>(saved)
+  json.decode_saved<Tracker<Text>>(saved)
 }
 
 fn main() {

@@ -18,7 +18,7 @@ fn main() {
     saved = run_night(saved, segments)
   }
 
-  lineage = json.decode<Tracker<Text>>(saved).lineage
+  lineage = json.decode_saved<Tracker<Text>>(saved).lineage
   Console.print("Segment 1 of night 1 is now in {lineage.successors(Label(1), as_of_run: 1)}")
   Console.print("Segment 2 comes from {lineage.ancestors(Label(2))}")
 }
@@ -30,7 +30,7 @@ fn run_night(saved: Str, segments: [(Int, Text)]) -> Text {
     for customer in customers.words() { today.add(customer, number) }
   }
 
-  var tracker = json.decode<Tracker<Text>>(saved)
+  var tracker = json.decode_saved<Tracker<Text>>(saved)
   report = tracker.advance(today)
   labels = segments.map(((number, _)) => "#{number} is {report.labels[number]}")
   Console.print("  {labels.join(", ")}")
