@@ -2,11 +2,23 @@
 
 ## Open questions about the spec
 - **May items that join or leave decide which group keeps a label?** They do, since they count toward
-  a group's size, and that's the one way in which they can still bear on rule 6. (A letter is an item,
+  a group's size, and that's the one way in which rule 6 can still be broken. (A letter is an item,
   and a word is a group.) From `abcd efghi` to `ab cdef ghi`, `cdef` is a new group and nobody moves.
   If x, y and z also join `ab`, then `cdef` keeps the first label, so e and f went between two groups
   that carry on, and have moved. They did change sides, but it's only called a move because of x, y
-  and z. Leaving such items out of a label's shares would end this, but would weaken rule 3.
+  and z. At the default shares this takes a tie, where a group splits or merges in exact halves. At
+  lower shares it doesn't. Ending it means giving up one of these:
+  - Rule 3, by leaving such items out of a label's shares.
+  - That a label passes whenever a free group has the shares. The first label would retire here.
+  - That items between two groups that carry on have always moved.
+- **May items that join or leave hide a move?** They can, by costing a group its label. From
+  `abcd efghij` to `ab cdefghij`, c and d have moved. If x, y and z also join `ab`, its label retires,
+  so c and d are carried, and the lineage records a split and a merge. Rule 6 doesn't forbid that.
+- **Should following a label fail if it had retired by `as_of_run`?** It finds nothing, as it does for
+  a group that dissolved. So if 2 merged into 1 in run 5, its successors as of run 4 are 1, but as of
+  run 5 it has none.
+- **Should a saved tracker have a checksum?** It has none. A file that's cut short is refused, but one
+  in which an item's name was damaged loads, and the next run says that the item left and joined.
 - **Whose members?** "Must share the required fraction of its members" could mean the old group's or
   the new group's, and no fraction is given. Both are required, at least half of each by default,
   and a caller can set either one.

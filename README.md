@@ -33,8 +33,9 @@ fn main() {
 ```
 
 Save the tracker before you publish its labels, and let only one job use it at a time. If a night's
-input looks wrong, don't save: an empty one retires every label for good. demo/main.stet follows some
-segments over four nights.
+input looks wrong, don't save: an empty one retires every label for good. Don't lose the file either,
+since this job takes a missing one for the first night, and gives out labels from 1 again.
+demo/main.stet follows some segments over four nights.
 
 ## The calls
 
@@ -60,7 +61,8 @@ Items can be any keys that have an order, such as texts or numbers, and group na
 | `joined`, `left` | The items that are in just one of the two runs |
 | `is_unchanged()` | Whether the groups are the same, apart from their names |
 
-`options` and `as_of_run` can be left out. A tracker can be saved as JSON or as bytes.
+`options` and `as_of_run` can be left out. Only the runs after `as_of_run` are followed, so pass one
+in which the group still had its label. A tracker can be saved as JSON or as bytes.
 
 ## How it decides
 
@@ -141,6 +143,7 @@ The proofs are for text items and numbered groups, and for all options. They're 
 - The order of the flows, the events, and a label's links.
 - `ancestors`, `descendants`, `successors` and `compare`.
 - That JSON and bytes write and read a tracker as that record.
+- Other types of items and groups. A program that imports the package needn't prove any of its claims.
 
 The other indexes and sums are checked at run time, and the proofs cover the calls that return.
 

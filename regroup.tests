@@ -49,6 +49,15 @@ test "newcomers can decide which group keeps a label, and so who has moved" {
   expect report.moved.map(move => move.item) == ['e', 'f']
 }
 
+test "newcomers can cost a group its label, so that a move is called a split and a merge" {
+  // This is an open question in NOTES.md.
+  expect compare(grouped("abcd efghij"), grouped("ab cdefghij")).report.moved.size == 2
+  report = compare(grouped("abcd efghij"), grouped("abxyz cdefghij")).report
+  expect report.moved.is_empty()
+  expect report.events
+    == [:split(Label(1), [Label(2), Label(3)]), :merged([Label(1), Label(2)], Label(2))]
+}
+
 test "compare uses each of its options" {
   (yesterday, today) = (grouped("abc defg"), grouped("ab cdef g"))
   events = compare(yesterday, today).report.events

@@ -52,6 +52,13 @@ test "a group isn't its own ancestor when a part of it comes back" {
   expect numbers(lineage.descendants(Label(1))) == [2]
 }
 
+test "a label has no successors as of the run that retired it" {
+  // This is an open question in NOTES.md.
+  lineage = lineage_of(["abc d", "abcd"])
+  expect numbers(lineage.successors(Label(2), as_of_run: 1)) == [1]
+  expect lineage.successors(Label(2), as_of_run: 2).is_empty()
+}
+
 test "an unknown label can't be followed" {
   lineage = lineage_of(["ab"])
   expect lineage.ancestors(Label(0)) fails UnknownLabel { .. }
