@@ -1,52 +1,53 @@
 # Notes
 
 ## Open questions about the spec
-- **May items that join or leave decide which group keeps a label?** They do, since they count toward
-  a group's size, and that's the one way in which rule 6 can still be broken. (A letter is an item,
-  and a word is a group.) From `abcd efghi` to `ab cdef ghi`, `cdef` is a new group and nobody moves.
-  If x, y and z also join `ab`, then `cdef` keeps the first label, so e and f went between two groups
-  that carry on, and have moved. They did change sides, but it's only called a move because of x, y
-  and z. At the default shares this takes a tie, where a group splits or merges in exact halves. At
-  lower shares it doesn't. Ending it means giving up one of these:
-  - Rule 3, by leaving such items out of a label's shares.
-  - That a label passes whenever a free group has the shares. The first label would retire here.
-  - That items between two groups that carry on have always moved.
-- **May items that join or leave hide a move?** They can, by costing a group its label. From
-  `abcd efghij` to `ab cdefghij`, c and d have moved. If x, y and z also join `ab`, its label retires,
-  so c and d are carried, and the lineage records a split and a merge. Rule 6 doesn't forbid that.
-- **Should following a label fail if it had retired by `as_of_run`?** It finds nothing, as it does for
-  a group that dissolved. So if 2 merged into 1 in run 5, its successors as of run 4 are 1, but as of
-  run 5 it has none.
-- **Should a saved tracker have a checksum?** It has none. A file that's cut short is refused, but one
-  in which an item's name was damaged loads, and the next run says that the item left and joined.
-- **Whose members?** "Must share the required fraction of its members" could mean the old group's or
-  the new group's, and no fraction is given. Both are required, at least half of each by default,
-  and a caller can set either one.
-- **Are the items really the same each night?** Customers come and go, so an item may be in just one
-  of the two groupings. It's reported as having joined or left. It counts toward its group's size
-  when a label is passed, but not when groups are linked.
-- **What if one group simply becomes another, but shares too little to keep the label?** None of the
-  spec's five outcomes fits, since "dissolved" and "appeared" would break the lineage and report its
-  items as moved. It's a sixth event, `replaced`.
-- **Is one item leaving a large group to be alone a split?** It is here, as duplicate clusters need,
-  and a lone item that joins a group is a merge. Such an item is listed as carried, and not as moved.
-  By rule 6, that's so even if any number of newcomers join it, or its old companions all left.
+None.
 
 ## Rules that must always hold
 1. If my groups only got new numbers, I'm told that nothing changed, and every label stays put.
 2. No two groups have the same label, so an old label passes to at most one new group.
 3. A label only passes to a group that shares the required fraction of members with the old one.
-4. Once a label is retired, I never see it on a group again, even after a save and a load.
+4. Once a label is retired, I never see it on a group again, whatever allowance I pass later, even
+   after a save and a load.
 5. The flows count every item exactly once.
 6. An item is only reported as moved if it changed sides, and not because its group split or merged,
-   or because other items joined or left.
+   or because other items joined or left. Those items may decide which group keeps a label, though,
+   and so whether a real change of sides is moved or carried.
 7. My results don't depend on how the groups are numbered, or on the order of my rows.
+8. A label only returns within the allowance, to one group, which has the required shares of its last
+   members.
+9. A return only changes which label a group gets in place of a new one. It never makes or hides a
+   move, split or merge in that run.
+10. If my allowance is always 0, no label rests, and every answer is as it was before there were rests.
 
 ## Other rules
+A letter is an item, and a word is a group.
+
+- The required share is of both groups' members, at least half of each by default.
+- Items may join and leave. They count toward a group's size when a label is passed, but not when
+  groups are linked. So from `abcd efghi` to `ab cdef ghi` nobody moves, but if x, y and z also join
+  `ab`, then `cdef` keeps the first label, and e and f have moved. From `abcd efghij` to `ab cdefghij`,
+  c and d have moved, but to `abxyz cdefghij` they're carried by a split and a merge.
+- A group that simply becomes another, but shares too little to keep its label, is `replaced`.
+- One item that leaves its group to be alone is a split, and a lone item that joins a group is a merge.
+  It's carried and not moved, even if newcomers join it, or its old companions all left.
+- The allowance is how many runs in a row a label may miss and still return. It's 0 by default, and
+  never negative. Each run goes by its own allowance and shares.
+- A label that no group inherits rests, and remembers the members that it last had. It's retired, and
+  they're forgotten, in the first run by which it has missed more runs than the allowance, counting
+  that one. One that's retired at once never rested, so it has no rest in the lineage.
+- The last run's labels are passed on first. A group that's still without one takes a resting label
+  that has so far missed no more runs than the allowance, if it has both shares with all the remembered
+  members. Contests and ties go as for the last run's labels, however long each has rested.
+- A report lists the labels that began to rest, returned and were retired, each in order. A run with
+  the same groups is unchanged, even if a rest runs out.
+- In links, events, flows and the lists of items, a label that loses its group counts as ended, and
+  one that returns as new. Remembered members are in no flow.
 - Labels and runs count from 1. A run's new labels are given out in the order of the groups' least
   items.
 - On the first run every group appears, and every item joins.
-- A group that dissolves and later comes back gets a new label, with no link to the old one.
+- A group that dissolves and comes back after its label was retired gets a new label, with no link to
+  the old one.
 - A group that keeps its label through a split or a merge is in that event, and isn't also reported
   as having continued.
 - Items that go between two groups that both keep their labels have moved, however many they are.
@@ -57,3 +58,10 @@
 - The lineage follows groups and not items, and only forward or only backward in time. If A merges
   into B after C split off B, then C doesn't come from A.
 - Following a label that was never given out fails with `UnknownLabel`.
+- Following a label goes on through its rests, and from its retirement onward it finds nothing. A
+  resting label is nobody's successor, and no label is its own ancestor or descendant.
+- A label's first run never changes, even when it returns.
+- A file that was saved before there were rests loads with its retired labels still retired. One whose
+  rests contradict each other, its members or its links is refused, by the rules in README.md.
+- A saved file has no checksum. If an item's name is damaged, the file loads, and the next run says
+  that the item left and joined.

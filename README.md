@@ -139,7 +139,7 @@ The proofs are for text items and numbered groups, and for all options. They're 
 - Which group wins a contested label, which new label a group gets, and the default shares.
 - That the order of the rows and the groups' names make no difference.
 - That an item that moved would also have moved if nobody had joined or left. That has one
-  exception: those items can hand a label to another group (see the first question in NOTES.md).
+  exception: those items can hand a label to another group (see rule 6 in NOTES.md).
 - The order of the flows, the events, and a label's links.
 - `ancestors`, `descendants`, `successors` and `compare`.
 - That JSON and bytes write and read a tracker as that record.

@@ -42,7 +42,7 @@ test "a group that only loses its label to newcomers hasn't moved, whatever the 
 }
 
 test "newcomers can decide which group keeps a label, and so who has moved" {
-  // This is the open question about rule 6 in NOTES.md.
+  // Rule 6 in NOTES.md allows this.
   expect compare(grouped("abcd efghi"), grouped("ab cdef ghi")).report.moved.is_empty()
   report = compare(grouped("abcd efghi"), grouped("abxyz cdef ghi")).report
   expect report.labels[1] == Label(1) and report.labels[2] == Label(2)
@@ -50,7 +50,6 @@ test "newcomers can decide which group keeps a label, and so who has moved" {
 }
 
 test "newcomers can cost a group its label, so that a move is called a split and a merge" {
-  // This is an open question in NOTES.md.
   expect compare(grouped("abcd efghij"), grouped("ab cdefghij")).report.moved.size == 2
   report = compare(grouped("abcd efghij"), grouped("abxyz cdefghij")).report
   expect report.moved.is_empty()

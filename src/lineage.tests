@@ -53,7 +53,6 @@ test "a group isn't its own ancestor when a part of it comes back" {
 }
 
 test "a label has no successors as of the run that retired it" {
-  // This is an open question in NOTES.md.
   lineage = lineage_of(["abc d", "abcd"])
   expect numbers(lineage.successors(Label(2), as_of_run: 1)) == [1]
   expect lineage.successors(Label(2), as_of_run: 2).is_empty()

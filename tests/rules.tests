@@ -96,7 +96,7 @@ test "whoever moved would also have moved if nobody had joined or left" (seed: u
     (quiet, quiet_heirs) =
       two_nights(common_part(first, second), common_part(second, first), options)
 
-    // They may cost a group its label. If they hand it to another group, see NOTES.md.
+    // They may cost a group its label. If they hand it to another group, see rule 6 in NOTES.md.
     if quiet_heirs.has_all(heirs) {
       expect report.moved.all(move => quiet.moved.any(it => it.item == move.item))
     }
