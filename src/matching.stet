@@ -1,21 +1,21 @@
 // Decides which new group, if any, each old label passes to.
-import ./label { Label, label_of }
-import ./options { Options }
-import ./tally { sizes, tally }
-import ./terms { is_one_to_one, is_used, qualifies, shared_by, size_of }
+//
+// It's a part of tracker so that `choose_labels` can be private. If another module could call it,
+// each importer would have to prove its `proved require` again, for its own types.
+part of tracker
 
 // An old group and a new one that have members in common.
 data Overlap<Group: Owned> { label: Label, group: Group, shared: Int, old_size: Int, new_size: Int }
 
 // Returns a label for each of today's groups. One that inherits none gets an unused label, counting
 // up from `first_unused`.
-pub fn choose_labels<Item: Key + Ordered + Owned + Copy, Group: Key + Owned + Copy>(
+fn choose_labels<Item: Key + Ordered + Owned + Copy, Group: Key + Owned + Copy>(
   before: Map<Item, Label>,
   today: Map<Item, Group>,
   first_unused: Label,
   options: Options,
 ) -> Map<Group, Label> {
-  require before.all((_, label) => label < first_unused)
+  proved require every _, label in before { label < first_unused }
   claim every group: Group { result.has(group) == is_used(today, group) }
 
   claim is_one_to_one(result)

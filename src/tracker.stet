@@ -1,21 +1,21 @@
 // Carries labels from one run to the next.
-part lineage, saving, lemmas/tracker
+part lineage, matching, saving, lemmas/tracker
 
 import bytes { Bytes }
 import json { Json }
 import ./flows { Flow, find_flows, flows_show_use, inflow_is_size }
 import ./grouping { Grouping }
-import ./label { Label }
+import ./label { Label, label_of }
 import ./lineage_terms {
   carried_to, could_follow, could_link, ends_in, has_distinct_routes, has_no_repeats, holds_links,
   is_by_run, is_made_by, links_fit, same_spans, spans_fit,
 }
-import ./matching { choose_labels }
 import ./options { Options }
 import ./report { Report, make_report }
+import ./tally { sizes, tally }
 import ./terms {
   accounts_for, has_right_kind, inflow, is_one_to_one, is_used, lists_changes, lists_difference,
-  lists_events, qualifies, really_changed, size_of,
+  lists_events, qualifies, really_changed, shared_by, size_of,
 }
 
 pub type Tracker<Item: Key + Ordered + Owned + Copy> {
@@ -117,7 +117,7 @@ pub fn Tracker.advance<Item: Key + Ordered + Owned + Copy, Group: Key + Owned + 
   labels = choose_labels(@labels, today.group_of, first_unused, options)
   after = relabeled(today.group_of, labels)
   flows = find_flows(@labels, after, options)
-  highest = labels.values().max() else Label(0)
+  highest = highest_label(labels)
   prove every _, label in labels { is_used(after, label) }
   prove every _, label in after {
     label <= highest and (Int(label) > used or is_used(before, label))
@@ -152,6 +152,14 @@ pub fn Tracker.advance<Item: Key + Ordered + Owned + Copy, Group: Key + Owned + 
   report = make_report(@labels, after, labels, flows)
   @labels = after
   report
+}
+
+// If this is written out in `advance`, importers are left claims to prove (test/importer.sh).
+fn highest_label<Group: Key + Owned + Copy>(labels: Map<Group, Label>) -> Label {
+  claim every _, label in labels { label <= result }
+  claim result == Label(0) or is_used(labels, result)
+
+  labels.values().max() else Label(0)
 }
 
 fn relabeled<Item: Key + Owned + Copy, Group: Key + Owned>(
