@@ -19,6 +19,7 @@ import ./src/tracker
 pub type Grouping<Item, Group> = grouping.Grouping<Item, Group>
 pub type InTwoGroups<Item, Group> = grouping.InTwoGroups<Item, Group>
 pub type Options = options.Options
+pub type Allowance = options.Allowance
 pub type Share = options.Share
 pub type InvalidShare = options.InvalidShare
 
@@ -35,6 +36,8 @@ pub type Member<Item> = report.Member<Item>
 pub type Tracker<Item> = tracker.Tracker<Item>
 pub type Lineage = tracker.Lineage
 pub type Life = tracker.Life
+pub type Status = tracker.Status
+pub type Rest = tracker.Rest
 pub type Link = tracker.Link
 pub type UnknownLabel = tracker.UnknownLabel
 

@@ -8,18 +8,55 @@ part of tracker
 // replacement. Items that only switched sides make no link.
 pub data Link { run: Int, from: Label, to: Label, size: Int }
 
-// One label's history. Runs count from 1, and links are in the order that they were made.
+// Some runs in a row that a label missed, while it could still return.
+pub data Rest {
+  // The first run that it missed.
+  missing_in: Int,
+  // It's none if the label is still resting, or was retired instead.
+  returned_in: Int? = none,
+}
+
+// One label's history. Runs count from 1, and rests and links are in the order of their runs.
 pub data Life {
   first_run: Int,
-  // The first run that no longer had the label.
+  // From this run on, no group can have the label.
   retired_in: Int? = none,
+  rests: List<Rest> = [],
   parents: List<Link> = [],
   children: List<Link> = [],
 }
 
+pub type Status =
+  | in_use   // A group had the label in the last run.
+  | resting  // None had, but it may still return.
+  | retired  // It never will.
+
+pub fn Life.status(self) -> Status {
+  if @retired_in is not none { return :retired }
+  if @rests.last() is some(rest) and rest.returned_in is none { :resting } else { :in_use }
+}
+
 // Whether a group had this label in that run.
 pub fn Life.includes(self, run: Int) -> Bool {
-  @first_run <= run and not (@retired_in is some(end) and end <= run)
+  if run < @first_run or (@retired_in is some(end) and end <= run) { return false }
+
+  // Loading asks this for every link, and a label that flickers has very many rests.
+  begun = @rests.partition_point(rest => rest.missing_in <= run)
+  begun == 0 or (@rests[begun - 1].returned_in is some(end) and end <= run)
+}
+
+// How many runs in a row a resting label has missed, counting the last one. It's 0 for any other.
+fn Life.runs_missed(self, last_run: Int) -> Int {
+  if @status() == :resting { last_run - @rests[@rests.size - 1].missing_in + 1 } else { 0 }
+}
+
+// Adds a run to the life of a label that isn't retired.
+fn Life.record(edit self, run: Int, allowance: Int) {
+  if @runs_missed(run - 1) + 1 > allowance {
+    @retired_in = run
+  } else if @status() == :in_use {
+    @rests.push(Rest { missing_in: run })
+  }
 }
 
 // Label n's life is at index n - 1. None is ever removed, which is why no label is reused.
@@ -45,12 +82,22 @@ pub fn Lineage.life(self, label: Label) -> read Life? {
 }
 
 // Whether a group had this label in the last run.
-pub fn Lineage.is_current(self, label: Label) -> Bool {
-  @life(label) is some(life) and life.retired_in is none
-}
+pub fn Lineage.is_current(self, label: Label) -> Bool { @status(label) == :in_use }
 
-// Adds a run, after which labels up to `highest` have been given out.
-fn Lineage.record(edit self, highest: Label, flows: [Flow]) {
+// Returns none for a label that was never given out.
+pub fn Lineage.status(self, label: Label) -> Status? { (try @life(label)).status() }
+
+fn Lineage.runs_missed(self, label: Label) -> Int { @lives[Int(label) - 1].runs_missed(@run_count) }
+
+// Adds a run, after which labels up to `highest` have been given out. `resting` has the labels
+// that were resting before it. Returns those and the ones that lost their groups, in order.
+fn Lineage.record(
+  edit self,
+  highest: Label,
+  flows: [Flow],
+  resting: [Label],
+  allowance: Int,
+) -> List<Label> {
   proved require could_follow(flows, @lives, highest)
   claim every number: Int {
     carried_to(@links, @run_count, number) <= inflow(flows, Label(number))
@@ -74,41 +121,32 @@ fn Lineage.record(edit self, highest: Label, flows: [Flow]) {
 
   @run_count += 1
   @lives.grow_to(Int(highest), Life { first_run: @run_count })
-  retire(edit @lives, flows, @run_count)
+  absent = record_absences(edit @lives, flows, resting, @run_count, allowance)
   links = find_links(flows, @run_count)
   add_links(edit @lives, links)
   prove every link in @links { could_link(@lives, link) }
   prove every link in links { could_link(@lives, link) }
   prove every number: Int { carried_to(@links, @run_count, number) == 0 }
   @links = proof_only(@links + links)
+  absent
 }
 
-fn retire(edit lives: List<Life>, flows: [Flow], run: Int) {
-  claim lives.size == old lives.size
-  claim every index, life in lives {
-    life
-      == if ends_in(flows, index + 1) {
-        Life { ..(old lives)[index], retired_in: run }
-      } else {
-        (old lives)[index]
-      }
-  }
-
+// Adds the run to the life of each label that missed it or the one before, and returns those labels
+// in order. The others aren't visited, so that a run takes no longer as the lineage grows.
+fn record_absences(
+  edit lives: List<Life>,
+  flows: [Flow],
+  resting: [Label],
+  run: Int,
+  allowance: Int,
+) -> List<Label> {
   in_use = Set.of(flows.filter_map(flow => flow.to))
-
-  for at, flow in flows {
-    invariant every index, life in lives {
-      life
-        == if ends_in(flows, index + 1)
-            and (any it in flows[..at] { it.from is some(from) and Int(from) == index + 1 }) {
-              Life { ..(old lives)[index], retired_in: run }
-            } else {
-              (old lives)[index]
-            }
-    }
-
-    if flow.from is some(from) and not in_use.has(from) { lives[Int(from) - 1].retired_in = run }
-  }
+  var absent = flows.filter_map(flow => flow.from).filter(label => not in_use.has(label))
+  absent.extend(resting)
+  absent.sort()
+  absent.dedup()
+  for label in absent { lives[Int(label) - 1].record(run, allowance) }
+  absent
 }
 
 fn find_links(flows: [Flow], run: Int) -> List<Link> {
@@ -273,7 +311,7 @@ pub fn Lineage.descendants(self, label: Label, as_of_run: Int = 0) -> List<Label
   @follow(label, :forward, as_of_run)
 }
 
-// Where a group is now: the label and its descendants, without those that are retired.
+// Where a group is now: the label and its descendants, without those that are resting or retired.
 pub fn Lineage.successors(self, label: Label, as_of_run: Int = 0) -> List<Label>
     fails UnknownLabel {
   (@descendants(label, as_of_run) + [label]).filter(it => @is_current(it)).sorted()

@@ -26,6 +26,7 @@ test "a label that was never given out has no life" {
   label = Label(each(Int.min_value(), 0, 2, Int.max_value()))
   lineage = lineage_of(["ab"])
   expect lineage.life(label) is none and not lineage.is_current(label)
+  expect lineage.status(label) is none
 }
 
 fn numbers(labels: [Label]) -> List<Int> { labels.map(label => Int(label)) }

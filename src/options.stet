@@ -1,4 +1,5 @@
-// How much two groups have to overlap to count as related.
+// How much two groups have to overlap to count as related, and how long a label waits for its
+// group.
 import ./terms { reaches }
 
 // A fraction from 0 to 1. It's exact, so that two of three members meet a share of two thirds.
@@ -33,6 +34,9 @@ pub fn Share.is_met(self, count: Int, size: Int) -> Bool {
 
 const half = Share { part: 1, whole: 2 }
 
+// A number of runs. `Allowance.of(n)` returns none for a negative one.
+pub type Allowance = Int where it >= 0
+
 pub data Options {
   // A label only passes to a group that has at least this share of the old group's members,
   old_share: Share = half,
@@ -42,4 +46,6 @@ pub data Options {
   // that starts is linked to each group that supplied it, not counting items that left or joined.
   // Links are what make splits and merges.
   link_share: Share = half,
+  // How many runs in a row a label may miss and still return.
+  allowance: Allowance = 0,
 }

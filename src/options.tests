@@ -20,6 +20,11 @@ test "a refused share says what's allowed" {
     == "3/2 isn't a share: it must be from 0 to 1, with a whole of 1 to 4294967295"
 }
 
+test "the allowance is 0 by default, and never negative" {
+  expect Options {}.allowance == 0
+  expect Allowance.of(-1) is none and Allowance.of(Int.max_value()) is not none
+}
+
 // The model and the claims take the shares from the options, so neither would notice a wrong
 // default.
 test "each share is a half by default" {

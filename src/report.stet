@@ -9,7 +9,7 @@ import ./terms {
 pub data Move<Item: Owned> { item: Item, from: Label, to: Label }
 pub data Member<Item: Owned> { item: Item, label: Label }
 
-// An item that's in none of the four lists has kept its label. Each list is sorted by item.
+// An item that's in none of the four lists of items has kept its label. Each is sorted by item.
 pub data Report<Item: Owned, Group: Key + Owned> {
   // The lasting label for each of this run's groups.
   labels: Map<Group, Label>,
@@ -21,9 +21,14 @@ pub data Report<Item: Owned, Group: Key + Owned> {
   carried: List<Move<Item>> = [],
   joined: List<Member<Item>> = [],
   left: List<Member<Item>> = [],
+  // The labels whose status this run changed, in order. One that lost its group and was retired at
+  // once never began to rest.
+  began_resting: List<Label> = [],
+  retired: List<Label> = [],
 }
 
-// Whether the groups are the same as in the last run, apart from their names.
+// Whether the groups are the same as in the last run, apart from their names. A rest may still have
+// run out.
 pub fn Report.is_unchanged(self) -> Bool { @flows.all(flow => flow.kind == :stayed) }
 
 // The flows have to be those from `before` to `after`.

@@ -61,7 +61,7 @@ pub Tracker<Item: Key + Ordered + Owned + Copy> is StandIn {
       members_are_counted(saved.labels, labels, index)
     }
 
-    Tracker { labels, lineage }
+    Tracker { labels, lineage, remembered: Map() }
   }
 }
 

@@ -22,6 +22,8 @@ pub type Tracker<Item: Key + Ordered + Owned + Copy> {
   // Each item's label as of the last run.
   pub readonly labels: Map<Item, Label>,
   pub readonly lineage: Lineage,
+  // The members that each resting label last had. An item may be among several labels' members.
+  remembered: Map<Label, List<Item>>,
 }
   claim every _, label in @labels { 1 <= Int(label) <= @lineage.label_count() }
   // A label that was given out is marked as retired exactly when no item has it.
@@ -33,7 +35,9 @@ pub type Tracker<Item: Key + Ordered + Owned + Copy> {
     carried_to(@lineage.links, @lineage.run_count, index + 1) <= size_of(@labels, Label(index + 1))
   }
 
-pub fn Tracker.new() -> Tracker<Item> { Tracker { labels: Map(), lineage: Lineage.new() } }
+pub fn Tracker.new() -> Tracker<Item> {
+  Tracker { labels: Map(), lineage: Lineage.new(), remembered: Map() }
+}
 
 // Compares today's groups with the last run's, and makes them the last run. On the first run every
 // group appears.
@@ -126,7 +130,7 @@ pub fn Tracker.advance<Item: Key + Ordered + Owned + Copy, Group: Key + Owned + 
   prove every number in used + 1..=Int(highest) { is_used(labels, Label(number)) }
   prove every number in used + 1..=Int(highest) { is_used(after, Label(number)) }
   proof flows_follow(self, after, flows, highest, options)
-  @lineage.record(highest, flows)
+  absent = @lineage.record(highest, flows, @remembered.keys(), options.allowance)
 
   // The lineage now counts every label in use, so the next run's new labels are past them all.
   prove every _, label in labels { 1 <= Int(label) <= @lineage.label_count() }
@@ -149,9 +153,25 @@ pub fn Tracker.advance<Item: Key + Ordered + Owned + Copy, Group: Key + Owned + 
     inflow_is_size(flows, @labels, after, Label(index + 1))
   }
 
-  report = make_report(@labels, after, labels, flows)
+  var report = make_report(@labels, after, labels, flows)
+  report.began_resting = absent.filter(label => @lineage.runs_missed(label) == 1)
+  report.retired = absent.filter(label => @lineage.status(label) == :retired)
+  @remembered.retain((label, _) => @lineage.status(label) == :resting)
+  remember(edit @remembered, @labels, Set.of(report.began_resting))
   @labels = after
   report
+}
+
+// Adds the members that these labels had.
+fn remember<Item: Key + Owned + Copy>(
+  edit remembered: Map<Label, List<Item>>,
+  before: Map<Item, Label>,
+  labels: Set<Label>,
+) {
+  if labels.is_empty() { return }
+  for item, label in before {
+    if labels.has(label) { remembered.get_or_insert(label, []).push(item) }
+  }
 }
 
 // If this is written out in `advance`, importers are left claims to prove (test/importer.sh).

@@ -68,5 +68,7 @@ fn check_report(report: Report<Int, Int>, step: Step, item_count: Int) {
   }
 
   expected.flows.sort_by(flow => (flow.from else Label(0), flow.to else Label(0)))
+  expected.retired =
+    step.before.map(group => group.label).filter(label => step.after.all(it => it.label != label))
   expect report == expected
 }

@@ -1,7 +1,8 @@
 import bytes
+import codec
 import json
 import random
-import regroup { Grouping, Label, Tracker }
+import regroup { Grouping, Label, Life, Link, Options, Tracker }
 import ./histories { grouping, random_nights, random_options }
 
 test "a tracker that's saved and loaded each night acts like one that never was" (seed: u32) {
@@ -43,9 +44,22 @@ test "the saved form stays as it is" {
   expect json.encode(tracker) == saved
 }
 
-test "a retired label stays retired after a load" {
-  var tracker = json.decode<Tracker<Text>>(saved)
-  expect tracker.advance(Grouping.of_lists<Text>([["a", "b"], ["c"]])).labels[1] == Label(3)
+// The same tracker in bytes, as it was written before labels could rest.
+const saved_hex = "849a2e24739c7650a902a104610ab8150764fcfa0102020102a2041169f27f6ae112f1e063416141624163010102600201"
+
+test "a retired label stays retired after a load, whatever the allowance" {
+  var tracker = if each(true, false) {
+    json.decode_saved<Tracker<Text>>(saved)
+  } else {
+    old_bytes = codec.from_hex(saved_hex) else panic("it's hex")
+    bytes.try_decode<Tracker<Text>>(old_bytes) else panic("an old file has to load")
+  }
+
+  merge = Link { run: 2, from: Label(2), to: Label(1), size: 1 }
+  expect tracker.labels == Map.of_pairs([("a", Label(1)), ("b", Label(1)), ("c", Label(1))])
+  expect tracker.lineage.life(Label(2)) == Life { first_run: 1, retired_in: 2, children: [merge] }
+  today = Grouping.of_lists<Text>([["a", "b"], ["c"]])
+  expect tracker.advance(today, Options { allowance: each(0, 100) }).labels[1] == Label(3)
 }
 
 test "a file that contradicts itself is refused" {
