@@ -4,7 +4,8 @@ import ./label { Label }
 import ./terms { children_of, happened, lists_events, parents_of }
 
 // A label that's on both sides of a split or a merge has carried on. One group can be in several
-// events, as when it splits and a part of it merges with another group.
+// events, as when it splits and a part of it merges with another group. A label that begins to
+// rest counts as ended, and one that returns as new.
 pub type Event =
   // It kept its label, and neither split nor merged. Items may have come and gone.
   | continued(Label)

@@ -50,9 +50,11 @@ fn Life.runs_missed(self, last_run: Int) -> Int {
   if @status() == :resting { last_run - @rests[@rests.size - 1].missing_in + 1 } else { 0 }
 }
 
-// Adds a run to the life of a label that isn't retired.
-fn Life.record(edit self, run: Int, allowance: Int) {
-  if @runs_missed(run - 1) + 1 > allowance {
+// Adds a run to the life of a label that's resting, or has just lost its group.
+fn Life.record(edit self, run: Int, has_returned: Bool, allowance: Int) {
+  if has_returned {
+    @rests[@rests.size - 1].returned_in = run
+  } else if @runs_missed(run - 1) + 1 > allowance {
     @retired_in = run
   } else if @status() == :in_use {
     @rests.push(Rest { missing_in: run })
@@ -145,7 +147,10 @@ fn record_absences(
   absent.extend(resting)
   absent.sort()
   absent.dedup()
-  for label in absent { lives[Int(label) - 1].record(run, allowance) }
+  for label in absent {
+    lives[Int(label) - 1].record(run, in_use.has(label), allowance)
+  }
+
   absent
 }
 

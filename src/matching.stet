@@ -7,10 +7,13 @@ part of tracker
 // An old group and a new one that have members in common.
 data Overlap<Group: Owned> { label: Label, group: Group, shared: Int, old_size: Int, new_size: Int }
 
-// Returns a label for each of today's groups. One that inherits none gets an unused label, counting
-// up from `first_unused`.
+// Returns a label for each of today's groups. One that inherits none from the last run may take one
+// of the resting labels that are `offered`. Failing that it gets an unused label, counting up from
+// `first_unused`.
 fn choose_labels<Item: Key + Ordered + Owned + Copy, Group: Key + Owned + Copy>(
   before: Map<Item, Label>,
+  remembered: Map<Label, List<Item>>,
+  offered: [Label],
   today: Map<Item, Group>,
   first_unused: Label,
   options: Options,
@@ -37,21 +40,11 @@ fn choose_labels<Item: Key + Ordered + Owned + Copy, Group: Key + Owned + Copy>(
   }
 
   least = least_members(today)
-  var candidates = overlaps(before, today).filter(overlap => may_inherit(overlap, options))
-
-  // The most shared members win, then the fewest unshared ones, and then the oldest label. The last
-  // tie goes by the members themselves, since the groups' names and order are arbitrary.
-  candidates.sort_by(it => (-it.shared, it.old_size + it.new_size, it.label, least[it.group]))
-  prove every it in candidates { qualifies(before, today, it.label, it.group, options) }
-  prove every it in candidates { least.has(it.group) and is_used(before, it.label) }
-
-  prove every item, group in today {
-    if before.get(item) is some(label) and qualifies(before, today, label, group, options) {
-      any it in candidates { it.group == group and it.label == label }
-    }
-  }
-
-  var labels = pass_labels(candidates)
+  new_sizes = sizes(today)
+  var labels = Map<Group, Label>()
+  pass_labels(edit labels, ranked(overlaps(before, today, new_sizes), least, options))
+  returns = ranked(remembered_overlaps(remembered, offered, today, new_sizes), least, options)
+  pass_labels(edit labels, returns)
 
   var unlabeled = least.keys().filter(group => not labels.has(group))
   unlabeled.sort_by(group => least[group])
@@ -96,6 +89,7 @@ fn least_members<Item: Key + Ordered + Owned + Copy, Group: Key + Owned + Copy>(
 fn overlaps<Item: Key + Owned + Copy, Group: Key + Owned + Copy>(
   before: Map<Item, Label>,
   today: Map<Item, Group>,
+  new_sizes: Map<Group, Int>,
 ) -> List<Overlap<Group>> {
   claim every it in result {
     it.shared == shared_by(before, today, it.label, it.group)
@@ -115,7 +109,6 @@ fn overlaps<Item: Key + Owned + Copy, Group: Key + Owned + Copy>(
   }
 
   old_sizes = sizes(before)
-  new_sizes = sizes(today)
   counts = count_pairs(before, today)
   var found = List<Overlap<Group>>()
   for (earlier, group), shared in counts {
@@ -155,31 +148,72 @@ fn count_pairs<Item: Key + Owned + Copy, Group: Key + Owned + Copy>(
   tally(today.map((item, group) => (label_of(before, item), group)))
 }
 
+// Each remembered member is looked up once, so a resting label is only compared with the groups
+// that have some of them.
+fn remembered_overlaps<Item: Key + Owned + Copy, Group: Key + Owned + Copy>(
+  remembered: Map<Label, List<Item>>,
+  offered: [Label],
+  today: Map<Item, Group>,
+  new_sizes: Map<Group, Int>,
+) -> List<Overlap<Group>> {
+  var found = List<Overlap<Group>>()
+  for label in offered {
+    members = remembered[label]
+    for group, shared in tally(members.filter_map(item => today.get(item))) {
+      found.push(Overlap {
+        label,
+        group,
+        shared,
+        old_size: members.size,
+        new_size: new_sizes[group],
+      })
+    }
+  }
+
+  found
+}
+
+// Returns the overlaps that have both shares, best first.
+fn ranked<Item: Key + Ordered + Owned + Copy, Group: Key + Owned + Copy>(
+  take found: List<Overlap<Group>>,
+  least: Map<Group, Item>,
+  options: Options,
+) -> List<Overlap<Group>> {
+  var candidates = found.filter(overlap => may_inherit(overlap, options))
+
+  // The most shared members win, then the fewest unshared ones, and then the oldest label. The last
+  // tie goes by the members themselves, since the groups' names and order are arbitrary.
+  candidates.sort_by(it => (-it.shared, it.old_size + it.new_size, it.label, least[it.group]))
+  candidates
+}
+
 fn may_inherit<Group: Owned>(overlap: Overlap<Group>, options: Options) -> Bool {
   options.old_share.is_met(overlap.shared, overlap.old_size)
     and options.new_share.is_met(overlap.shared, overlap.new_size)
 }
 
-// Takes each candidate in turn, unless its label or its group is already spoken for.
-fn pass_labels<Group: Key + Owned + Copy>(candidates: [Overlap<Group>]) -> Map<Group, Label> {
-  claim is_one_to_one(result)
-  claim every group, label in result {
-    any it in candidates { it.group == group and it.label == label }
+// Takes each candidate in turn, unless its label or its group is already spoken for. None of their
+// labels may be in `labels` yet.
+fn pass_labels<Group: Key + Owned + Copy>(
+  edit labels: Map<Group, Label>,
+  candidates: [Overlap<Group>],
+) {
+  claim is_one_to_one(labels)
+  claim every group, label in labels {
+    (old labels).get(group) == label
+      or any it in candidates { it.group == group and it.label == label }
   }
 
-  claim every it in candidates { result.has(it.group) or is_used(result, it.label) }
+  claim every it in candidates { labels.has(it.group) or is_used(labels, it.label) }
 
-  var labels = Map<Group, Label>(), passed = Set<Label>()
+  var passed = Set<Label>()
   for candidate in candidates {
-    invariant every _, label in labels { passed.has(label) }
     invariant every label in passed { is_used(labels, label) }
 
     if labels.has(candidate.group) or passed.has(candidate.label) { continue }
     labels[candidate.group] = candidate.label
     passed.add(candidate.label)
   }
-
-  labels
 }
 
 fn add_new_labels<Group: Key + Owned + Copy>(

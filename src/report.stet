@@ -24,6 +24,7 @@ pub data Report<Item: Owned, Group: Key + Owned> {
   // The labels whose status this run changed, in order. One that lost its group and was retired at
   // once never began to rest.
   began_resting: List<Label> = [],
+  returned: List<Label> = [],
   retired: List<Label> = [],
 }
 

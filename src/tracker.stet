@@ -118,7 +118,9 @@ pub fn Tracker.advance<Item: Key + Ordered + Owned + Copy, Group: Key + Owned + 
   }
 
   first_unused = Label(@lineage.label_count() + 1)
-  labels = choose_labels(@labels, today.group_of, first_unused, options)
+  resting = @remembered.keys()
+  offered = resting.filter(label => @lineage.runs_missed(label) <= options.allowance)
+  labels = choose_labels(@labels, @remembered, offered, today.group_of, first_unused, options)
   after = relabeled(today.group_of, labels)
   flows = find_flows(@labels, after, options)
   highest = highest_label(labels)
@@ -130,7 +132,7 @@ pub fn Tracker.advance<Item: Key + Ordered + Owned + Copy, Group: Key + Owned + 
   prove every number in used + 1..=Int(highest) { is_used(labels, Label(number)) }
   prove every number in used + 1..=Int(highest) { is_used(after, Label(number)) }
   proof flows_follow(self, after, flows, highest, options)
-  absent = @lineage.record(highest, flows, @remembered.keys(), options.allowance)
+  absent = @lineage.record(highest, flows, resting, options.allowance)
 
   // The lineage now counts every label in use, so the next run's new labels are past them all.
   prove every _, label in labels { 1 <= Int(label) <= @lineage.label_count() }
@@ -155,6 +157,7 @@ pub fn Tracker.advance<Item: Key + Ordered + Owned + Copy, Group: Key + Owned + 
 
   var report = make_report(@labels, after, labels, flows)
   report.began_resting = absent.filter(label => @lineage.runs_missed(label) == 1)
+  report.returned = absent.filter(label => @lineage.is_current(label))
   report.retired = absent.filter(label => @lineage.status(label) == :retired)
   @remembered.retain((label, _) => @lineage.status(label) == :resting)
   remember(edit @remembered, @labels, Set.of(report.began_resting))

@@ -1,19 +1,40 @@
 // Compares every part of the package's reports with the model's.
 import random
 import regroup { Flow, FlowKind, Label, Member, Move, Options, Report, Tracker }
-import ./histories { Night, all_nights, grouping, random_nights, random_options, rows }
-import ./model { Group, Step, label_groups }
+import ./histories {
+  Night, all_nights, flickering_nights, grouping, random_nights, random_options, rows,
+}
+import ./model { History, Step, Turnover }
 
 test "it agrees with the model on every pair of groupings of four items" {
   nights = all_nights(4)
   for first in nights {
-    for second in nights { check_history([first, second], Options {}) }
+    for second in nights { check_history([(first, Options {}), (second, Options {})]) }
   }
 }
 
 test "it agrees with the model over many nights" (seed: u32) {
   var rng = random.new(seed)
-  check_history(random_nights(edit rng), random_options(edit rng))
+  options = random_options(edit rng)
+  check_history(random_nights(edit rng).map(night => (night, options)))
+}
+
+test "it agrees with the model on every three groupings of three items, when labels may rest" {
+  (nights, options) = (all_nights(3), Options { allowance: 1 })
+  for first in nights {
+    for second in nights {
+      for third in nights {
+        check_history([first, second, third].map(night => (night, options)))
+      }
+    }
+  }
+}
+
+test "it agrees with the model when groups flicker, and each run has its own options" (seed: u32) {
+  var rng = random.new(seed)
+  check_history(flickering_nights(edit rng).map(night => {
+    (night, Options { ..random_options(edit rng), allowance: rng.below(5) })
+  }))
 }
 
 test "compare gives the first two reports of a new tracker" (seed: u32) {
@@ -28,12 +49,14 @@ test "compare gives the first two reports of a new tracker" (seed: u32) {
   }
 }
 
-fn check_history(nights: [Night], options: Options) {
-  var tracker = Tracker<Int>.new(), before = List<Group>(), used = 0
-  for night in nights {
+fn check_history(runs: [(Night, Options)]) {
+  var tracker = Tracker<Int>.new(), model = History.new()
+  for (night, options) in runs {
     report = tracker.advance(grouping(night), options)
     today = rows(night).group_by(row => row.1).map((_, found) => Set.of(found.map(row => row.0)))
-    after = label_groups(before, today, used, options)
+    before = model.groups
+    turnover = model.advance(today, options)
+    after = model.groups
 
     expect report.labels.size == after.size and tracker.labels.size == rows(night).size
     for (item, group) in rows(night) {
@@ -41,15 +64,21 @@ fn check_history(nights: [Night], options: Options) {
       expect report.labels.get(group) == label and tracker.labels.get(item) == label
     }
 
-    check_report(report, Step { before, after, options }, night.size)
-    for group in after { used = max(used, Int(group.label)) }
-    before = after
+    check_report(report, Step { before, after, options }, turnover, night.size)
   }
 }
 
-fn check_report(report: Report<Int, Int>, step: Step, item_count: Int) {
+fn check_report(report: Report<Int, Int>, step: Step, turnover: Turnover, item_count: Int) {
   var paths = List<Flow>()
-  var expected = Report<Int, Int> { labels: report.labels, events: step.events(), flows: [] }
+  var expected = Report<Int, Int> {
+    labels: report.labels,
+    events: step.events(),
+    flows: [],
+    began_resting: turnover.began_resting,
+    returned: turnover.returned,
+    retired: turnover.retired,
+  }
+
   for item in 0..item_count {
     path = step.path_of(item) else continue
     paths.push(path)
@@ -68,7 +97,5 @@ fn check_report(report: Report<Int, Int>, step: Step, item_count: Int) {
   }
 
   expected.flows.sort_by(flow => (flow.from else Label(0), flow.to else Label(0)))
-  expected.retired =
-    step.before.map(group => group.label).filter(label => step.after.all(it => it.label != label))
   expect report == expected
 }

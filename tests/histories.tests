@@ -50,6 +50,14 @@ pub fn random_nights(edit rng: random.Rng) -> List<Night> {
   nights
 }
 
+// The same few nights come round again and again, so that groups go missing and come back. Now and
+// then a night has no items.
+pub fn flickering_nights(edit rng: random.Rng) -> List<Night> {
+  nights = random_nights(edit rng)
+  empty: Night = List.filled(nights[0].size, none)
+  List.filled_by(12, _ => if rng.below(6) == 0 { empty } else { nights[rng.below(nights.size)] })
+}
+
 fn random_place(edit rng: random.Rng) -> Int? {
   if rng.below(5) == 0 { none } else { rng.below(7) }
 }

@@ -7,24 +7,53 @@ fn shared(a: Set<Int>, b: Set<Int>) -> Int { a.intersection(b).size }
 
 fn reaches(share: Share, count: Int, size: Int) -> Bool { count * share.whole >= size * share.part }
 
-// Labels today's groups, by taking the best pair that's left until there's none.
-pub fn label_groups(
-  before: [Group],
-  today: [Set<Int>],
-  used: Int,
-  options: Options,
-) -> List<Group> {
+// A label with no group, the members that it last had, and how many runs in a row it has missed.
+data Absence { group: Group, missed: Int }
+
+// What the runs so far have left.
+pub type History {
+  pub readonly groups: List<Group> = [],
+  resting: List<Absence> = [],
+  label_count: Int = 0,
+}
+
+pub fn History.new() -> History { History {} }
+
+pub data Turnover { began_resting: List<Label>, returned: List<Label>, retired: List<Label> }
+
+pub fn History.advance(edit self, today: [Set<Int>], options: Options) -> Turnover {
   var waiting = today.sorted_by(members => members.keys().min() else panic("a group has members"))
-  var offered = before.sorted_by(group => group.label), after = List<Group>()
+  kept = hand_out(@groups, edit waiting, options)
+  in_time = @resting.filter(it => it.missed <= options.allowance).map(it => it.group)
+  returned = hand_out(in_time, edit waiting, options)
+  var after = kept + returned
+  for members in waiting {
+    @label_count += 1
+    after.push(Group { label: Label(@label_count), members })
+  }
+
+  missing = (@resting + @groups.map(group => Absence { group, missed: 0 }))
+    .filter(it => after.all(group => group.label != it.group.label))
+    .map(it => Absence { ..it, missed: it.missed + 1 })
+    .sorted_by(it => it.group.label)
+  @groups = after.sorted_by(group => group.label)
+  @resting = missing.filter(it => it.missed <= options.allowance)
+  Turnover {
+    began_resting: @resting.filter(it => it.missed == 1).map(it => it.group.label),
+    returned: returned.map(group => group.label).sorted(),
+    retired: missing.filter(it => it.missed > options.allowance).map(it => it.group.label),
+  }
+}
+
+// Gives these groups' labels to waiting ones, by taking the best pair that's left until there's
+// none.
+fn hand_out(earlier: [Group], edit waiting: List<Set<Int>>, options: Options) -> List<Group> {
+  var offered = earlier.sorted_by(group => group.label), labeled = List<Group>()
   while best_pair(offered, waiting, options) is some((i, j)) {
-    after.push(Group { label: offered.remove(i).label, members: waiting.remove(j) })
+    labeled.push(Group { label: offered.remove(i).label, members: waiting.remove(j) })
   }
 
-  for index, members in waiting {
-    after.push(Group { label: Label(used + 1 + index), members })
-  }
-
-  after.sorted_by(group => group.label)
+  labeled
 }
 
 fn best_pair(offered: [Group], waiting: [Set<Int>], options: Options) -> (Int, Int)? {
