@@ -33,7 +33,13 @@ pub type Status =
 
 pub fn Life.status(self) -> Status {
   if @retired_in is not none { return :retired }
-  if @rests.last() is some(rest) and rest.returned_in is none { :resting } else { :in_use }
+  if @resting_since() is none { :in_use } else { :resting }
+}
+
+// The run in which the label went missing, if it's resting.
+fn Life.resting_since(self) -> Int? {
+  rest = try @rests.last()
+  if @retired_in is none and rest.returned_in is none { rest.missing_in } else { none }
 }
 
 // Whether a group had this label in that run.
@@ -47,7 +53,7 @@ pub fn Life.includes(self, run: Int) -> Bool {
 
 // How many runs in a row a resting label has missed, counting the last one. It's 0 for any other.
 fn Life.runs_missed(self, last_run: Int) -> Int {
-  if @status() == :resting { last_run - @rests[@rests.size - 1].missing_in + 1 } else { 0 }
+  if @resting_since() is some(run) { last_run - run + 1 } else { 0 }
 }
 
 // Adds a run to the life of a label that's resting, or has just lost its group.
@@ -220,12 +226,17 @@ fn Lineage.links_by_run(self) -> List<Link> {
   links
 }
 
-// How many items the last run carried to the label at this index. A damaged file's sizes may not
-// fit in an Int together.
-fn Lineage.last_carried_to(self, index: Int) -> i128 {
-  claim result == carried_to(@links, @run_count, index + 1)
+// How many items that run carried to the label at this index. A damaged file's sizes may not fit in
+// an Int together.
+fn Lineage.carried_in(self, index: Int, run: Int) -> i128 {
+  claim result == carried_to(@links, run, index + 1)
 
-  @lives[index].parents.sum(link => if link.run == @run_count { i128(link.size) } else { 0 })
+  @lives[index].parents.sum(link => if link.run == run { i128(link.size) } else { 0 })
+}
+
+// How many it carried from that label.
+fn Lineage.carried_out(self, index: Int, run: Int) -> i128 {
+  @lives[index].children.sum(link => if link.run == run { i128(link.size) } else { 0 })
 }
 
 // Rebuilds a lineage from its lives, which have no links yet, and its links in the order of their
@@ -260,6 +271,25 @@ fn allows_spans(lives: [Life], run_count: Size) -> Bool {
     earliest = if index == 0 { 1 } else { lives[index - 1].first_run }
     if not earliest <= life.first_run <= run_count { return false }
     if life.retired_in is some(run) and not life.first_run < run <= run_count { return false }
+    if not allows_rests(life, run_count) { return false }
+  }
+
+  true
+}
+
+// Whether each rest begins after a run in which the label was in use, and is over before it
+// retires.
+fn allows_rests(life: Life, run_count: Size) -> Bool {
+  latest = if life.retired_in is some(run) { run - 1 } else { run_count }
+  for index, rest in life.rests {
+    in_use = if index == 0 {
+      life.first_run
+    } else {
+      life.rests[index - 1].returned_in else return false
+    }
+
+    if not in_use < rest.missing_in <= latest { return false }
+    if rest.returned_in is some(run) and not rest.missing_in < run <= latest { return false }
   }
 
   true

@@ -18,6 +18,18 @@ pub data SavedLabel<Item: Owned> {
   first_run: Int,
   retired_in: Int?,
   members: List<Item>,
+  rests: List<Rest> = [],
+  // A resting label's last members. They're kept apart from `members`, so that a version from
+  // before there were rests can't take the label for one that's in use.
+  remembered: List<Item> = [],
+}
+
+// If no label has ever rested, the JSON is just as those versions wrote it.
+pub SavedLabel<Item: Owned + Json> is Json { omits_defaults = true }
+
+// The label's life, without its links.
+fn SavedLabel.life(self) -> Life {
+  Life { first_run: @first_run, retired_in: @retired_in, rests: @rests }
 }
 
 pub Tracker<Item: Key + Ordered + Owned + Copy> is StandIn {
@@ -29,7 +41,7 @@ pub Tracker<Item: Key + Ordered + Owned + Copy> is StandIn {
     saved = Saved {
       run_count: @lineage.run_count,
       label_count: @lineage.label_count(),
-      labels: saved_labels(@lineage.lives, @labels),
+      labels: saved_labels(@lineage.lives, @labels, @remembered),
       links: @lineage.links_by_run(),
     }
 
@@ -37,7 +49,7 @@ pub Tracker<Item: Key + Ordered + Owned + Copy> is StandIn {
     saved
   }
 
-  rejection = "must be a tracker whose labels, members and links agree"
+  rejection = "must be a tracker whose labels, members, rests and links agree"
 
   fn from_stand_in(take saved: Saved<Item>) -> Tracker<Item>? {
     claim if result is some(tracker) { is_saved_form(old saved, tracker) }
@@ -46,13 +58,19 @@ pub Tracker<Item: Key + Ordered + Owned + Copy> is StandIn {
 
     if saved.label_count != saved.labels.size { return none }
     labels = try read_labels(saved.labels)
-    lives =
-      saved.labels.map(entry => Life { first_run: entry.first_run, retired_in: entry.retired_in })
+    remembered = try read_remembered(saved.labels)
+    lives = saved.labels.map(entry => entry.life())
     lineage = try Lineage.restore(saved.run_count, lives, saved.links)
 
-    // The items that the last run carried to a label can't have gone anywhere since.
     for index, entry in saved.labels {
-      if lineage.last_carried_to(index) > entry.members.size { return none }
+      // The items that the last run carried to a label can't have gone anywhere since.
+      if lineage.carried_in(index, saved.run_count) > entry.members.size { return none }
+
+      // A resting label remembers all that were carried to it in its last run, or from it in the
+      // next.
+      run = lineage.lives[index].resting_since() else continue
+      if lineage.carried_in(index, run - 1) > entry.remembered.size { return none }
+      if lineage.carried_out(index, run) > entry.remembered.size { return none }
     }
 
     prove every index, entry in saved.labels {
@@ -61,7 +79,7 @@ pub Tracker<Item: Key + Ordered + Owned + Copy> is StandIn {
       members_are_counted(saved.labels, labels, index)
     }
 
-    Tracker { labels, lineage, remembered: Map() }
+    Tracker { labels, lineage, remembered }
   }
 }
 
@@ -129,14 +147,21 @@ spec fn lists_members<Item: Key + Owned + Copy>(
 fn saved_labels<Item: Key + Owned + Copy>(
   lives: [Life],
   labels: Map<Item, Label>,
+  remembered: Map<Label, List<Item>>,
 ) -> List<SavedLabel<Item>> {
   claim lists_spans(result, lives) and lists_members(result, labels)
   claim every entry in result { entry.members.all_distinct(item => item) }
 
   var entries = List<SavedLabel<Item>>()
   for index, life in lives {
-    Life { first_run, retired_in, .. } = life
-    entries.push(SavedLabel { label: Label(index + 1), first_run, retired_in, members: [] })
+    entries.push(SavedLabel {
+      label: Label(index + 1),
+      first_run: life.first_run,
+      retired_in: life.retired_in,
+      members: [],
+      rests: life.rests,
+      remembered: remembered.get(Label(index + 1)) else [],
+    })
   }
 
   for item, label in labels {
@@ -164,7 +189,7 @@ fn read_labels<Item: Key + Owned + Copy>(entries: [SavedLabel<Item>]) -> Map<Ite
     invariant lists_members(entries[..index], labels)
 
     if Int(entry.label) != index + 1 { return none }
-    if entry.members.is_empty() != (entry.retired_in is not none) { return none }
+    if entry.members.is_empty() == (entry.life().status() == :in_use) { return none }
     if not add_members(edit labels, entry.members, entry.label) { return none }
   }
 
@@ -194,4 +219,25 @@ fn add_members<Item: Key + Owned + Copy>(
   }
 
   true
+}
+
+// Returns each resting label's last members.
+fn read_remembered<Item: Key + Owned + Copy>(
+  entries: [SavedLabel<Item>],
+) -> Map<Label, List<Item>>? {
+  var remembered = Map<Label, List<Item>>(), seen = Set<(Int, Item)>()
+  for entry in entries {
+    since = entry.life().resting_since()
+    if entry.remembered.is_empty() != (since is none) { return none }
+    run = since else continue
+
+    // Labels that went missing together had their last members in the same run.
+    for item in entry.remembered {
+      if not seen.add((run, item)) { return none }
+    }
+
+    remembered[entry.label] = entry.remembered
+  }
+
+  remembered
 }

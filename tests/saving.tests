@@ -3,11 +3,11 @@ import codec
 import json
 import random
 import regroup { Grouping, Label, Life, Link, Options, Tracker }
-import ./histories { grouping, random_nights, random_options }
+import ./histories { flickering_nights, grouping, random_nights, random_options }
 
 test "a tracker that's saved and loaded each night acts like one that never was" (seed: u32) {
   var rng = random.new(seed), kept = Tracker<Int>.new(), loaded = Tracker<Int>.new()
-  for night in random_nights(edit rng) {
+  for night in random_nights(edit rng) + flickering_nights(edit rng) {
     loaded = if rng.below(2) == 0 {
       json.decode<Tracker<Int>>(json.encode(loaded))
     } else {
@@ -16,7 +16,7 @@ test "a tracker that's saved and loaded each night acts like one that never was"
 
     expect loaded.labels == kept.labels and loaded.lineage.lives == kept.lineage.lives
     expect loaded.lineage.run_count == kept.lineage.run_count
-    options = random_options(edit rng)
+    options = Options { ..random_options(edit rng), allowance: rng.below(5) }
     expect loaded.advance(grouping(night), options) == kept.advance(grouping(night), options)
   }
 }
@@ -25,7 +25,11 @@ test "a tracker that's saved and loaded each night acts like one that never was"
 test "a tracker is written as its stand-in" (seed: u32) {
   var rng = random.new(seed), tracker = Tracker<Int>.new()
   for night in random_nights(edit rng) {
-    _ = tracker.advance(grouping(night), random_options(edit rng))
+    _ = tracker.advance(grouping(night), Options {
+      ..random_options(edit rng),
+      allowance: rng.below(5),
+    })
+
     expect json.encode(tracker) == json.encode(tracker.stand_in())
     expect bytes.encode(tracker) == bytes.encode(tracker.stand_in())
   }
@@ -138,4 +142,82 @@ test "a file whose links aren't in the order of their runs is refused" {
   expect json.decode<Tracker<Int>>(json.encode(damaged)) succeeds
   damaged.links.reverse()
   expect json.decode<Tracker<Int>>(json.encode(damaged)) fails json.Error { .. }
+}
+
+// Label 2 has merged into 1, split off again and merged again. Label 3's rest ran out, label 4 went
+// missing with 2, and label 5 the run before.
+const rested = `{"run_count":6,"label_count":5,"labels":[`
+  + `{"label":1,"first_run":1,"members":["a","b","c","d","e"]},`
+  + `{"label":2,"first_run":1,"members":[],`
+  + `"rests":[{"missing_in":2,"returned_in":4},{"missing_in":5}],"remembered":["d","e"]},`
+  + `{"label":3,"first_run":1,"retired_in":5,"members":[],"rests":[{"missing_in":2}]},`
+  + `{"label":4,"first_run":1,"members":[],"rests":[{"missing_in":5}],"remembered":["y"]},`
+  + `{"label":5,"first_run":1,"members":[],"rests":[{"missing_in":4}],"remembered":["z"]}],`
+  + `"links":[{"run":2,"from":2,"to":1,"size":2},{"run":4,"from":1,"to":2,"size":2},`
+  + `{"run":5,"from":2,"to":1,"size":2}]}`
+
+test "the saved form of rests stays as it is" {
+  var tracker = Tracker<Text>.new()
+  for night in ["abc de x y z", "abcde y z", "abcde y z", "abc de y", "abcde", "abcde"] {
+    groups = night.words().map(word => word.char_list().map(item => "{item}"))
+    _ = tracker.advance(Grouping.of_lists<Text>(groups), Options { allowance: 3 })
+  }
+
+  expect json.encode(tracker) == rested
+  expect json.encode(json.decode_saved<Tracker<Text>>(rested)) == rested
+}
+
+fn is_refused(good: Str, bad: Str) -> Bool {
+  expect rested.count(good) == 1
+  json.try_decode<Tracker<Text>>(rested.replace(good, bad)) is none
+}
+
+test "a file whose rests contradict each other, or the label's runs, is refused" {
+  (good, bad) = each(
+    (`{"missing_in":2,"returned_in":4}`, `{"missing_in":2}`),
+    (`{"missing_in":2}`, `{"missing_in":2},{"missing_in":2}`),
+    (`{"missing_in":4}`, `{"missing_in":2,"returned_in":4},{"missing_in":4}`),
+    (`{"missing_in":4}`, `{"missing_in":5,"returned_in":6},{"missing_in":4}`),
+    (`{"missing_in":4}`, `{"missing_in":2,"returned_in":2},{"missing_in":4}`),
+    (`{"missing_in":4}`, `{"missing_in":1}`),
+    (`{"missing_in":4}`, `{"missing_in":7}`),
+    (`{"missing_in":4}`, `{"missing_in":-9223372036854775808}`),
+    (`"d","e"]},{"label":2`, `"d","e"],"rests":[{"missing_in":6,"returned_in":7}]},{"label":2`),
+    (`{"missing_in":2}`, `{"missing_in":5}`),
+    (`{"missing_in":2}`, `{"missing_in":2,"returned_in":5}`),
+    (`{"missing_in":2}`, `{"missing_in":2,"returned_in":6}`),
+  )
+  expect is_refused(good, bad)
+}
+
+test "a file whose rests contradict its members is refused" {
+  (good, bad) = each(
+    (`,"remembered":["z"]`, ""),
+    (`"rests":[{"missing_in":4}],`, ""),
+    (`{"missing_in":4}`, `{"missing_in":4,"returned_in":5}`),
+    (`"members":[],"rests":[{"missing_in":4}]`, `"members":["z"],"rests":[{"missing_in":4}]`),
+    (`"d","e"]},{"label":2`, `"d","e"],"remembered":["q"]},{"label":2`),
+    (`[{"missing_in":2}]`, `[{"missing_in":2}],"remembered":["x"]`),
+    (`["z"]`, `["z","z"]`),
+    (`["y"]`, `["d"]`),
+  )
+  expect is_refused(good, bad)
+
+  // Labels that went missing in different runs may have had the same item.
+  expect not is_refused(`["z"]`, `["d"]`)
+}
+
+test "a file whose rests contradict its links is refused" {
+  (good, bad) = each(
+    // A link reaches a label in a run that it missed, or leaves it after one.
+    (`"run":4,"from":1`, `"run":3,"from":1`),
+    (`"run":2,"from":2`, `"run":3,"from":2`),
+    (`"run":5,"from":2`, `"run":6,"from":2`),
+    // Without the rest, both labels carry on through the link's run.
+    (`{"missing_in":2,"returned_in":4},`, ""),
+    // More items were carried to or from the label than it remembers.
+    (`"to":2,"size":2`, `"to":2,"size":3`),
+    (`"size":2}]`, `"size":3}]`),
+  )
+  expect is_refused(good, bad)
 }
