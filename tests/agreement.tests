@@ -32,9 +32,7 @@ test "it agrees with the model on every three groupings of three items, when lab
 
 test "it agrees with the model when groups flicker, and each run has its own options" (seed: u32) {
   var rng = random.new(seed)
-  check_history(flickering_nights(edit rng).map(night => {
-    (night, Options { ..random_options(edit rng), allowance: rng.below(5) })
-  }))
+  check_history(flickering_nights(edit rng).map(night => { (night, random_options(edit rng)) }))
 }
 
 test "compare gives the first two reports of a new tracker" (seed: u32) {

@@ -63,10 +63,12 @@ fn random_place(edit rng: random.Rng) -> Int? {
 }
 
 pub fn random_options(edit rng: random.Rng) -> Options {
-  if rng.below(2) == 0 { return Options {} }
+  allowance = if rng.below(3) == 0 { 0 } else { 1 + rng.below(4) }
+  if rng.below(2) == 0 { return Options { allowance } }
   Options {
     old_share: Share(rng.below(7), 6),
     new_share: Share(rng.below(7), 6),
     link_share: Share(rng.below(7), 6),
+    allowance,
   }
 }

@@ -1,5 +1,6 @@
 // Shapes that would take far too long if any step were quadratic.
-import regroup { Grouping, Label, Lineage, Tracker }
+import bytes
+import regroup { Grouping, Label, Lineage, Options, Tracker }
 
 const count = 50_000
 
@@ -60,4 +61,26 @@ test "a search back takes no time over later links" {
       expect lineage.ancestors(Label(Int(large) + number)) == [large]
     }
   }
+}
+
+test "labels that began to rest in many runs return to as many groups" {
+  var tracker = Tracker<Int>.new()
+  patient = Options { allowance: count }
+  for item in 0..count / 25 { _ = tracker.advance(Grouping.of_rows([(item, 0)]), patient) }
+
+  report = tracker.advance(grouped_by(item => item), patient)
+  expect report.returned.size == count / 25 - 1
+  expect tracker.labels.all((item, label) => Int(label) == item + 1)
+}
+
+test "a label with very many rests and links is saved and loaded" {
+  var tracker = Tracker<Int>.new()
+  for run in 0..=count {
+    _ = tracker.advance(Grouping.of_rows([(0, 0), (1, 0), (2, 1 - run % 2)]), Options {
+      allowance: 1,
+    })
+  }
+
+  loaded = bytes.try_decode<Tracker<Int>>(bytes.encode(tracker)) else panic("it was just written")
+  expect loaded.lineage.life(Label(2))?.rests.size == count / 2
 }

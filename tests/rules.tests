@@ -1,7 +1,7 @@
 // The rules in NOTES.md, as a user would check them, with no model of how labels are chosen.
 import random
-import regroup { Grouping, Label, Options, Report, Tracker }
-import ./histories { Night, grouping, random_nights, random_options, rows }
+import regroup { Event, Grouping, Label, Move, Options, Report, Tracker }
+import ./histories { Night, flickering_nights, grouping, random_nights, random_options, rows }
 
 // The same groups, under other names and in another order.
 fn disguised(night: Night, edit rng: random.Rng) -> Grouping<Int, Int> {
@@ -26,7 +26,7 @@ test "renumbering is never a change, whatever came before" (seed: u32) {
 test "the groups' names and the order of the rows make no difference" (seed: u32) {
   var rng = random.new(seed), plain = Tracker<Int>.new(), other = Tracker<Int>.new()
   options = random_options(edit rng)
-  for night in random_nights(edit rng) {
+  for night in random_nights(edit rng) + flickering_nights(edit rng) {
     var expected = plain.advance(grouping(night), options)
     report = other.advance(disguised(night, edit rng), options)
     expected.labels = report.labels  // Their keys are the names, so the items' labels are compared.
@@ -118,9 +118,9 @@ fn repeated(side: Label?, count: Int) -> List<Label> {
   if side is some(label) { List.filled(count, label) } else { [] }
 }
 
-test "a label is in use from its first run until it's retired, and never again" (seed: u32) {
+test "a label is in use from its first run until it's retired, but for its rests" (seed: u32) {
   var rng = random.new(seed), tracker = Tracker<Int>.new(), in_use = List<Set<Label>>()
-  for night in random_nights(edit rng) {
+  for night in random_nights(edit rng) + flickering_nights(edit rng) {
     labels = tracker.advance(grouping(night), random_options(edit rng)).labels
     in_use.push(Set.of(labels.values()))
     expect in_use.last()?.size == labels.size
@@ -130,7 +130,64 @@ test "a label is in use from its first run until it's retired, and never again" 
     life = tracker.lineage.life(Label(number)) else panic("every label has a life")
     expect in_use[life.first_run - 1].has(Label(number))
     for index, labels in in_use {
-      expect labels.has(Label(number)) == (life.first_run <= index + 1 < (life.retired_in else 99))
+      run = index + 1
+      is_resting = life.rests.any(rest => rest.missing_in <= run < (rest.returned_in else 99))
+      is_in_use = life.first_run <= run < (life.retired_in else 99) and not is_resting
+      expect labels.has(Label(number)) == is_in_use and life.includes(run) == is_in_use
     }
+  }
+}
+
+fn members_of(labels: Map<Int, Label>, label: Label) -> Set<Int> {
+  Set.of(labels.filter((_, it) => it == label).keys())
+}
+
+test "a label only returns in time, with the shares, and never once it's retired" (seed: u32) {
+  var rng = random.new(seed), tracker = Tracker<Int>.new(), retired = Set<Label>()
+  var last_seen = Map<Label, (Int, Set<Int>)>()
+  for run, night in flickering_nights(edit rng) {
+    options = random_options(edit rng)
+    report = tracker.advance(grouping(night), options)
+    retired.extend(report.retired)
+    for _, label in report.labels {
+      expect not retired.has(label)
+      members = members_of(tracker.labels, label)
+      if last_seen.get(label) is some((earlier, last_members)) {
+        (missed, shared) = (run - earlier - 1, members.intersection(last_members).size)
+        expect missed <= options.allowance and report.returned.has(label) == (missed > 0)
+        expect shared >= 1 and options.old_share.is_met(shared, last_members.size)
+        expect options.new_share.is_met(shared, members.size)
+      }
+
+      last_seen[label] = (run, members)
+    }
+  }
+}
+
+// An event with its labels changed, and its lists put back in order.
+fn renamed(event: Event, names: Map<Label, Label>) -> Event {
+  match event {
+    :split(from, into) => :split(from, into.map(label => names[label]).sorted())
+    :merged(from, into) => :merged(from, names[into])
+    :replaced(from, by) => :replaced(from, names[by])
+    :appeared(label) => :appeared(names[label])
+    :continued(_) | :dissolved(_) => event
+  }
+}
+
+test "a return only changes which label a group gets in place of a new one" (seed: u32) {
+  var rng = random.new(seed), tracker = Tracker<Int>.new()
+  for night in flickering_nights(edit rng) {
+    (options, used) = (random_options(edit rng), tracker.lineage.label_count())
+    var impatient = copy tracker
+    plain = impatient.advance(grouping(night), Options { ..options, allowance: 0 })
+    report = tracker.advance(grouping(night), options)
+
+    names = Map.of_pairs(plain.labels.map((group, label) => (label, report.labels[group])))
+    expect plain.returned.is_empty() and names.all((label, it) => label == it or Int(label) > used)
+    expect report.moved == plain.moved.map(move => Move { ..move, to: names[move.to] })
+    expect report.carried == plain.carried.map(move => Move { ..move, to: names[move.to] })
+    expect report.events.size == plain.events.size
+    expect plain.events.all(event => report.events.has(renamed(event, names)))
   }
 }

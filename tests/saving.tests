@@ -16,7 +16,7 @@ test "a tracker that's saved and loaded each night acts like one that never was"
 
     expect loaded.labels == kept.labels and loaded.lineage.lives == kept.lineage.lives
     expect loaded.lineage.run_count == kept.lineage.run_count
-    options = Options { ..random_options(edit rng), allowance: rng.below(5) }
+    options = random_options(edit rng)
     expect loaded.advance(grouping(night), options) == kept.advance(grouping(night), options)
   }
 }
@@ -25,10 +25,7 @@ test "a tracker that's saved and loaded each night acts like one that never was"
 test "a tracker is written as its stand-in" (seed: u32) {
   var rng = random.new(seed), tracker = Tracker<Int>.new()
   for night in random_nights(edit rng) {
-    _ = tracker.advance(grouping(night), Options {
-      ..random_options(edit rng),
-      allowance: rng.below(5),
-    })
+    _ = tracker.advance(grouping(night), random_options(edit rng))
 
     expect json.encode(tracker) == json.encode(tracker.stand_in())
     expect bytes.encode(tracker) == bytes.encode(tracker.stand_in())

@@ -1,7 +1,7 @@
 // Compares the lineage's searches with a replay of each run's flows.
 import random
 import regroup { Flow, Label, Tracker }
-import ./histories { grouping, random_nights, random_options }
+import ./histories { flickering_nights, grouping, random_nights, random_options }
 
 // The labels that are reached by taking each run's carried flows in turn.
 fn replay(start: Label, runs: [List<Flow>]) -> Set<Label> {
@@ -20,7 +20,7 @@ fn others(labels: Set<Label>, start: Label) -> List<Label> {
 
 test "ancestors, descendants and successors agree with a replay" (seed: u32) {
   var rng = random.new(seed), tracker = Tracker<Int>.new(), runs = List<List<Flow>>()
-  for night in random_nights(edit rng) + random_nights(edit rng) {
+  for night in random_nights(edit rng) + random_nights(edit rng) + flickering_nights(edit rng) {
     runs.push(tracker.advance(grouping(night), random_options(edit rng)).flows)
   }
 
