@@ -3,30 +3,41 @@
 import bytes
 import json
 import ./regroup { Event, Flow, Grouping, Label, Options, Report, Tracker }
-import ./src/lineage_terms { same_spans }
+import ./src/lineage_terms { goes_on, is_resting, missed_by, same_spans }
 import ./src/terms {
   go_as_a_group, happened, is_used, items_between, qualifies, shared_by, size_in_both, size_of,
 }
-import ./src/tracker { Saved }
+import ./src/tracker { Saved, is_saved_form, last_members, may_return }
 
-// A label that was given out and is no longer in use never comes back, whatever runs follow.
+// Whether the label was given out, and no item has it, and it isn't resting.
+spec fn is_gone(tracker: Tracker<Text>, label: Label) -> Bool {
+  Int(label) <= tracker.lineage.label_count()
+    and not is_used(tracker.labels, label)
+    and last_members(tracker, label).size == 0
+}
+
+// Such a label never comes back, whatever runs and allowances follow.
 pub fn advance_many(
   edit tracker: Tracker<Text>,
   runs: [(Grouping<Text, Int>, Options)],
   label: Label,
 ) {
-  spec is_retired =
-    Int(label) <= (old tracker).lineage.label_count() and not is_used((old tracker).labels, label)
-  claim if is_retired { not is_used(tracker.labels, label) }
+  claim if is_gone(old tracker, label) {
+    not is_used(tracker.labels, label) and is_gone(tracker, label)
+  }
 
-  for (today, options) in runs { _ = tracker.advance(today, options) }
+  for (today, options) in runs {
+    invariant if is_gone(old tracker, label) { is_gone(tracker, label) }
+
+    _ = tracker.advance(today, options)
+  }
 }
 
 pub type Format = json | bytes
 
-// A tracker that's saved can always be loaded, and has the same labels, runs and links. These are
-// the steps that both formats take with a Tracker. They're spelled out because the formats' own
-// laws only cover a type whose Maps keep their order.
+// A tracker that's saved can always be loaded, and has the same labels, runs, rests and links.
+// These are the steps that both formats take with a Tracker. They're spelled out because the
+// formats' own laws only cover a type whose Maps keep their order.
 pub fn reloaded(tracker: Tracker<Text>, format: Format) -> Tracker<Text>? {
   claim (result is not none) == (tracker.lineage.run_count <= 1 << 48)
   claim if result is some(loaded) {
@@ -34,6 +45,7 @@ pub fn reloaded(tracker: Tracker<Text>, format: Format) -> Tracker<Text>? {
       and loaded.lineage.run_count == tracker.lineage.run_count
       and same_spans(loaded.lineage.lives, tracker.lineage.lives)
       and is_permutation(loaded.lineage.links, tracker.lineage.links)
+      and every label: Label { last_members(loaded, label) == last_members(tracker, label) }
   }
 
   saved = match format {
@@ -41,7 +53,22 @@ pub fn reloaded(tracker: Tracker<Text>, format: Format) -> Tracker<Text>? {
     :bytes => bytes.try_decode<Saved<Text>>(bytes.encode(tracker.stand_in()))
   }
 
-  Tracker<Text>.from_stand_in(try saved)
+  form = try saved
+  loaded = try Tracker<Text>.from_stand_in(form)
+  proof saved_alike(form, loaded, tracker)
+  loaded
+}
+
+proof fn saved_alike(saved: Saved<Text>, a: Tracker<Text>, b: Tracker<Text>) {
+  require is_saved_form(saved, a), is_saved_form(saved, b)
+  claim a.labels == b.labels and same_spans(a.lineage.lives, b.lineage.lives)
+  claim every label: Label { last_members(a, label) == last_members(b, label) }
+
+  prove every item, label in a.labels { b.labels.get(item) == label }
+  prove every item, label in b.labels { a.labels.get(item) == label }
+  prove every label: Label { last_members(a, label) == last_members(b, label) } by {
+    if saved.labels.get(Int(label) - 1) is some(entry) { prove entry.label == label }
+  }
 }
 
 // Nor does a retired label come back if the tracker is saved and loaded before every run.
@@ -50,18 +77,61 @@ pub fn advance_nightly(
   runs: [(Grouping<Text, Int>, Options, Format)],
   label: Label,
 ) {
-  spec is_retired =
-    Int(label) <= (old tracker).lineage.label_count() and not is_used((old tracker).labels, label)
-  claim if is_retired { not is_used(tracker.labels, label) }
+  claim if is_gone(old tracker, label) {
+    not is_used(tracker.labels, label) and is_gone(tracker, label)
+  }
 
   for (today, options, format) in runs {
-    invariant if is_retired {
-      Int(label) <= tracker.lineage.label_count() and not is_used(tracker.labels, label)
-    }
+    invariant if is_gone(old tracker, label) { is_gone(tracker, label) }
 
     tracker = reloaded(tracker, format) else return
     _ = tracker.advance(today, options)
   }
+}
+
+// The harm, with no word of rests: a label that has missed more runs in a row than the next run's
+// allowance isn't in that run, whatever the earlier allowances were. Returns false if the label was
+// in one of the runs that it was to miss.
+pub fn advance_too_late(
+  edit tracker: Tracker<Text>,
+  missed: [(Grouping<Text, Int>, Options)],
+  today: Grouping<Text, Int>,
+  options: Options,
+  label: Label,
+) -> Bool {
+  proved require 1 <= Int(label) <= tracker.lineage.label_count()
+    and missed.size > options.allowance
+  claim if result { not is_used(tracker.labels, label) }
+
+  for count, (night, its_options) in missed {
+    invariant Int(label) <= tracker.lineage.label_count() and has_missed(tracker, label, count)
+
+    spec earlier = tracker
+    _ = tracker.advance(night, its_options)
+    if tracker.labels.values().has(label) { return false }
+    prove not is_used(tracker.labels, label)
+    prove goes_on(
+      tracker.lineage.lives[Int(label) - 1],
+      earlier.lineage.lives[Int(label) - 1],
+      tracker.lineage.run_count,
+      false,
+      its_options.allowance,
+    )
+  }
+
+  spec late = tracker
+  report = tracker.advance(today, options)
+  prove not is_used(late.labels, label)
+  prove every group, _ in report.labels {
+    not may_return(late, today.group_of, label, group, options)
+  }
+
+  true
+}
+
+spec fn has_missed(tracker: Tracker<Text>, label: Label, count: Int) -> Bool {
+  life = tracker.lineage.lives.get(Int(label) - 1) else return false
+  life.retired_in is not none or missed_by(life, tracker.lineage.run_count) >= count
 }
 
 // Whether both have the same items, and any two items are together in both or in neither.
@@ -84,10 +154,9 @@ pub fn advance_renumbered(
   claim result.joined.is_empty() and result.left.is_empty()
   claim every event in result.events { event is :continued(_) }
 
-  spec used = tracker.lineage.label_count()
   report = tracker.advance(today, options)
   prove every item, group in today.group_of { report.labels.get(group) == before.get(item) } by {
-    keeps_label(before, today.group_of, report.labels, used, options, item)
+    keeps_label(before, today.group_of, report.labels, options, item)
   }
 
   prove every flow in report.flows { flow.from == flow.to } by {
@@ -132,18 +201,16 @@ proof fn keeps_label(
   before: Map<Text, Label>,
   today: Map<Text, Int>,
   labels: Map<Int, Label>,
-  used: Int,
   options: Options,
   item: Text,
 ) {
   require same_groups(before, today), today.has(item), labels.has(today[item])
-  require Int(before[item]) <= used
   require every group, label in labels {
-    Int(label) > used or qualifies(before, today, label, group, options)
+    not is_used(before, label) or qualifies(before, today, label, group, options)
   }
 
   require if qualifies(before, today, before[item], today[item], options) {
-    Int(labels[today[item]]) <= used or is_used(labels, before[item])
+    is_used(before, labels[today[item]]) or is_used(labels, before[item])
   }
 
   claim labels[today[item]] == before[item]
@@ -268,6 +335,42 @@ proof fn split_is_linked(
 // In any tracker, a label is current exactly when some item has it.
 pub proof fn current_means_used(tracker: Tracker<Text>, label: Label) {
   claim tracker.lineage.is_current(label) == is_used(tracker.labels, label)
+}
+
+// It's resting exactly when it remembers some members, and otherwise it's retired.
+pub proof fn retired_means_gone(tracker: Tracker<Text>, label: Label) {
+  claim (tracker.lineage.status(label) == :resting) == (last_members(tracker, label).size > 0)
+  claim (tracker.lineage.status(label) == :retired) == (Int(label) >= 1 and is_gone(tracker, label))
+}
+
+// With an allowance of 0, no label rests or returns, whatever came before.
+pub fn advance_impatiently(
+  edit tracker: Tracker<Text>,
+  today: Grouping<Text, Int>,
+  options: Options,
+) -> Report<Text, Int> {
+  proved require options.allowance == 0
+  claim result.began_resting.is_empty() and result.returned.is_empty()
+  claim every life in tracker.lineage.lives { life.status() != :resting }
+
+  spec earlier = tracker
+  report = tracker.advance(today, options)
+  prove every life in earlier.lineage.lives {
+    if is_resting(life) { missed_by(life, earlier.lineage.run_count) >= 1 }
+  }
+
+  prove every life in tracker.lineage.lives { not is_resting(life) }
+  prove every label: Label { last_members(tracker, label).size == 0 }
+  prove every group, label in report.labels {
+    not may_return(earlier, today.group_of, label, group, options)
+  }
+
+  prove every _, label in tracker.labels { last_members(earlier, label).size == 0 }
+  prove every label: Label { not report.began_resting.has(label) }
+  prove every label: Label { not report.returned.has(label) }
+  prove if report.returned.size > 0 { report.returned.has(report.returned[0]) }
+  prove if report.began_resting.size > 0 { report.began_resting.has(report.began_resting[0]) }
+  report
 }
 
 // A generic function is only proved for the types that it's called with.

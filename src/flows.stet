@@ -5,8 +5,8 @@ import ./label { Label, label_of }
 import ./options { Options }
 import ./tally { sizes, tally }
 import ./terms {
-  accounts_for, go_as_a_group, has_right_kind, inflow, is_used, items_between, size_in_both,
-  size_of,
+  accounts_for, go_as_a_group, has_right_kind, inflow, is_used, items_between, outflow,
+  size_in_both, size_of,
 }
 
 pub type FlowKind =

@@ -32,18 +32,28 @@ pub type Status =
   | retired  // It never will.
 
 pub fn Life.status(self) -> Status {
+  claim (result == :in_use) == has_group(self) and (result == :resting) == is_resting(self)
+
   if @retired_in is not none { return :retired }
   if @resting_since() is none { :in_use } else { :resting }
 }
 
 // The run in which the label went missing, if it's resting.
 fn Life.resting_since(self) -> Int? {
+  claim if result is some(run) {
+    is_resting(self) and run == went_missing(self)
+  } else {
+    not is_resting(self)
+  }
+
   rest = try @rests.last()
   if @retired_in is none and rest.returned_in is none { rest.missing_in } else { none }
 }
 
 // Whether a group had this label in that run.
 pub fn Life.includes(self, run: Int) -> Bool {
+  claim if rests_fit(@rests, @first_run, Int.max_value()) { result == was_in_use(self, run) }
+
   if run < @first_run or (@retired_in is some(end) and end <= run) { return false }
 
   // Loading asks this for every link, and a label that flickers has very many rests.
@@ -53,11 +63,17 @@ pub fn Life.includes(self, run: Int) -> Bool {
 
 // How many runs in a row a resting label has missed, counting the last one. It's 0 for any other.
 fn Life.runs_missed(self, last_run: Int) -> Int {
+  claim result == missed_by(self, last_run)
+
   if @resting_since() is some(run) { last_run - run + 1 } else { 0 }
 }
 
 // Adds a run to the life of a label that's resting, or has just lost its group.
-fn Life.record(edit self, run: Int, has_returned: Bool, allowance: Int) {
+fn Life.record(edit self, run: Size, has_returned: Bool, allowance: Int) {
+  proved require is_resting(self) or (has_group(self) and not has_returned)
+  claim goes_on(self, old self, run, has_returned, allowance)
+  claim @parents == old @parents and @children == old @children
+
   if has_returned {
     @rests[@rests.size - 1].returned_in = run
   } else if @runs_missed(run - 1) + 1 > allowance {
@@ -106,35 +122,64 @@ fn Lineage.record(
   resting: [Label],
   allowance: Int,
 ) -> List<Label> {
-  proved require could_follow(flows, @lives, highest)
-  claim every number: Int {
-    carried_to(@links, @run_count, number) <= inflow(flows, Label(number))
-  }
-
+  proved require could_follow(flows, @lives, highest) and lists_resting(resting, @lives)
   claim @label_count() == max((old self).label_count(), Int(highest))
   claim @run_count == old @run_count + 1
   claim every index, life in @lives {
-    life.first_run == ((old @lives).get(index)?.first_run else @run_count)
-      and life.retired_in
-        == if ends_in(flows, index + 1) {
-          some(@run_count)
-        } else {
-          (old @lives).get(index)?.retired_in
-        }
+    if (old @lives).get(index) is some(earlier) {
+      goes_on(life, earlier, @run_count, flows_to(flows, index + 1), allowance)
+    } else {
+      begins_in(life, @run_count)
+    }
   }
 
   claim every link: Link {
     @links.has(link) == ((old @links).has(link) or is_made_by(link, flows, @run_count))
   }
 
+  claim every number: Int {
+    carried_to(@links, @run_count, number) <= inflow(flows, Label(number))
+      and carried_from(@links, @run_count, number) <= outflow(flows, Label(number))
+  }
+
+  claim every run in 0..@run_count {
+    every number: Int {
+      carried_to(@links, run, number) == carried_to(old @links, run, number)
+        and carried_from(@links, run, number) == carried_from(old @links, run, number)
+    }
+  }
+
+  claim lists_absent(result, flows, resting)
+
+  spec earlier = @lives
   @run_count += 1
-  @lives.grow_to(Int(highest), Life { first_run: @run_count })
   absent = record_absences(edit @lives, flows, resting, @run_count, allowance)
+  prove holds_links(@lives, @links)
+  prove every number in @lives.size + 1..=Int(highest) {
+    @links.filter(link => Int(link.from) == number).size == 0
+      and @links.filter(link => Int(link.to) == number).size == 0
+  }
+
+  @lives.grow_to(Int(highest), Life { first_run: @run_count })
+  prove holds_links(@lives, @links)
   links = find_links(flows, @run_count)
   add_links(edit @lives, links)
-  prove every link in @links { could_link(@lives, link) }
-  prove every link in links { could_link(@lives, link) }
-  prove every number: Int { carried_to(@links, @run_count, number) == 0 }
+  prove holds_links(@lives, @links + links)
+  prove all_go_on(@lives, earlier, flows, @run_count, allowance)
+  proof spans_still_fit(@lives, earlier, flows, @run_count, allowance)
+  prove every link in @links { could_link(@lives, link) } by {
+    link_still_fits(@lives, earlier, flows, @run_count, allowance, link)
+  }
+
+  prove every link in links { could_link(@lives, link) } by {
+    new_link_fits(@lives, earlier, flows, highest, @run_count, allowance, link)
+  }
+
+  prove every number: Int {
+    carried_to(@links, @run_count, number) == 0 and carried_from(@links, @run_count, number) == 0
+  }
+
+  proof earlier_runs_keep_sizes(@links, links, @run_count)
   @links = proof_only(@links + links)
   absent
 }
@@ -145,15 +190,42 @@ fn record_absences(
   edit lives: List<Life>,
   flows: [Flow],
   resting: [Label],
-  run: Int,
+  run: Size,
   allowance: Int,
 ) -> List<Label> {
+  proved require lists_resting(resting, lives)
+  proved require every index, life in lives { flows_from(flows, index + 1) == has_group(life) }
+  claim lists_absent(result, flows, resting)
+  claim lives.size == old lives.size
+  claim every index, life in lives {
+    goes_on(life, (old lives)[index], run, flows_to(flows, index + 1), allowance)
+      and life.parents == (old lives)[index].parents
+      and life.children == (old lives)[index].children
+  }
+
   in_use = Set.of(flows.filter_map(flow => flow.to))
+  prove every label: Label { in_use.has(label) == flows_to(flows, Int(label)) }
   var absent = flows.filter_map(flow => flow.from).filter(label => not in_use.has(label))
+  prove every label: Label {
+    absent.has(label) == (flows_from(flows, Int(label)) and not in_use.has(label))
+  }
+
   absent.extend(resting)
   absent.sort()
   absent.dedup()
-  for label in absent {
+  prove lists_absent(absent, flows, resting)
+  for at, label in absent {
+    invariant lives.size == old lives.size
+    invariant every index, life in lives {
+      if absent[..at].has(Label(index + 1)) {
+        goes_on(life, (old lives)[index], run, flows_to(flows, index + 1), allowance)
+          and life.parents == (old lives)[index].parents
+          and life.children == (old lives)[index].children
+      } else {
+        life == (old lives)[index]
+      }
+    }
+
     lives[Int(label) - 1].record(run, in_use.has(label), allowance)
   }
 
@@ -168,8 +240,16 @@ fn find_links(flows: [Flow], run: Int) -> List<Link> {
     carried_to(result, run, number) <= inflow(flows, Label(number))
   }
 
+  claim every number: Int {
+    carried_from(result, run, number) <= outflow(flows, Label(number))
+  }
+
   var links = List<Link>()
   for at, flow in flows {
+    invariant every number: Int {
+      carried_from(links, run, number) <= outflow(flows[..at], Label(number))
+    }
+
     invariant every number: Int {
       carried_to(links, run, number) <= inflow(flows[..at], Label(number))
     }
@@ -236,6 +316,8 @@ fn Lineage.carried_in(self, index: Int, run: Int) -> i128 {
 
 // How many it carried from that label.
 fn Lineage.carried_out(self, index: Int, run: Int) -> i128 {
+  claim result == carried_from(@links, run, index + 1)
+
   @lives[index].children.sum(link => if link.run == run { i128(link.size) } else { 0 })
 }
 
@@ -280,8 +362,12 @@ fn allows_spans(lives: [Life], run_count: Size) -> Bool {
 // Whether each rest begins after a run in which the label was in use, and is over before it
 // retires.
 fn allows_rests(life: Life, run_count: Size) -> Bool {
+  claim result == rests_fit(life.rests, life.first_run, (life.retired_in else run_count + 1) - 1)
+
   latest = if life.retired_in is some(run) { run - 1 } else { run_count }
   for index, rest in life.rests {
+    invariant rests_fit(life.rests[..index], life.first_run, latest)
+
     in_use = if index == 0 {
       life.first_run
     } else {
@@ -318,7 +404,9 @@ fn allows_links(lives: [Life], run_count: Size, links: [Link]) -> Bool {
 
 // Whether a run could have made this link. It never links two labels that both carry on through it.
 fn allows(lives: [Life], link: Link) -> Bool {
-  claim result == could_link(lives, link)
+  // As a `proved require`, this condition would leave importers claims to prove (test/importer.sh).
+  spec are_in_order = every life in lives { rests_fit(life.rests, life.first_run, Int.max_value()) }
+  claim if are_in_order { result == could_link(lives, link) }
 
   if not (1 <= Int(link.from) <= lives.size and 1 <= Int(link.to) <= lives.size) { return false }
   from = lives[Int(link.from) - 1]

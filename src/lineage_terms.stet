@@ -1,14 +1,80 @@
 // The terms that the claims about the lineage are written in. The package's code uses none of them.
 import ./flows { Flow }
 import ./label { Label }
-import ./tracker { Life, Link }
+import ./terms { is_rising }
+import ./tracker { Life, Link, Rest }
 
-// Whether the labels were given out in order, and each was retired, if at all, in a later run.
+// Whether the labels were given out in order, and each one's runs fit together.
 pub spec fn spans_fit(lives: [Life], run_count: Int) -> Bool {
-  (every life in lives {
-    1 <= life.first_run <= run_count
-      and if life.retired_in is some(run) { life.first_run < run <= run_count } else { true }
-  }) and every index in 1..lives.size { lives[index - 1].first_run <= lives[index].first_run }
+  (every life in lives { span_fits(life, run_count) })
+    and every index in 1..lives.size { lives[index - 1].first_run <= lives[index].first_run }
+}
+
+// Whether the label began in one of the runs, and rested or was retired, if at all, in later ones.
+pub spec fn span_fits(life: Life, run_count: Int) -> Bool {
+  1 <= life.first_run <= run_count
+    and (if life.retired_in is some(run) { life.first_run < run <= run_count } else { true })
+    and rests_fit(life.rests, life.first_run, (life.retired_in else run_count + 1) - 1)
+}
+
+// Whether the rests begin and end after the one run and by the other, and each begins after the
+// label has returned from those before it.
+pub spec fn rests_fit(rests: [Rest], first_run: Int, latest: Int) -> Bool {
+  (every rest in rests {
+    first_run < rest.missing_in <= latest
+      and if rest.returned_in is some(run) { rest.missing_in < run <= latest } else { true }
+  })
+    and every j in 0..rests.size {
+      every i in 0..j {
+        rests[i].returned_in is some(run) and run < rests[j].missing_in
+      }
+    }
+}
+
+// Whether a group had the label in that run.
+pub spec fn was_in_use(life: Life, run: Int) -> Bool {
+  life.first_run <= run < (life.retired_in else run + 1) and every rest in life.rests {
+    not (rest.missing_in <= run < (rest.returned_in else run + 1))
+  }
+}
+
+// Whether the label is neither retired nor in a rest that it hasn't returned from.
+pub spec fn has_group(life: Life) -> Bool { life.retired_in is none and not is_resting(life) }
+
+pub spec fn is_resting(life: Life) -> Bool {
+  life.retired_in is none
+    and life.rests.size > 0
+    and life.rests[life.rests.size - 1].returned_in is none
+}
+
+// The run in which a resting label went missing.
+pub spec fn went_missing(life: Life) -> Int {
+  if is_resting(life) { life.rests[life.rests.size - 1].missing_in } else { 0 }
+}
+
+// How many runs in a row a resting label has missed, up to this one. It's 0 for any other.
+pub spec fn missed_by(life: Life, run: Int) -> Int {
+  if is_resting(life) { run - went_missing(life) + 1 } else { 0 }
+}
+
+// README.md's rule for what one more run makes of a label's life, given whether a group has it.
+pub spec fn goes_on(life: Life, earlier: Life, run: Size, is_held: Bool, allowance: Int) -> Bool {
+  is_over = not is_held and missed_by(earlier, run - 1) + 1 > allowance
+  last = earlier.rests.size - 1
+  life.first_run == earlier.first_run
+    and life.retired_in == (earlier.retired_in else if is_over { some(run) } else { none })
+    and if is_resting(earlier) and is_held {
+      life.rests
+        == earlier.rests.with_item_at(last, Rest { ..earlier.rests[last], returned_in: run })
+    } else if has_group(earlier) and not is_held and not is_over {
+      life.rests == earlier.rests + [Rest { missing_in: run }]
+    } else {
+      life.rests == earlier.rests
+    }
+}
+
+pub spec fn begins_in(life: Life, run: Int) -> Bool {
+  life.first_run == run and life.retired_in is none and life.rests.size == 0
 }
 
 // Whether a run could have made each link, and none is there twice.
@@ -25,17 +91,16 @@ pub spec fn has_no_repeats(links: [Link]) -> Bool {
 
 spec fn is_repeat(a: Link, b: Link) -> Bool { a.run == b.run and a.from == b.from and a.to == b.to }
 
-// A link goes from a label of the run before to one of its own run, and either retires the first or
-// starts the second.
+// A link goes from a label of the run before to one of its own run, and they aren't both in use in
+// both of those runs.
 pub spec fn could_link(lives: [Life], link: Link) -> Bool {
   if not (1 <= Int(link.from) <= lives.size and 1 <= Int(link.to) <= lives.size) { return false }
   from = lives[Int(link.from) - 1]
   to = lives[Int(link.to) - 1]
   link.size >= 1
-    and from.first_run < link.run <= (from.retired_in else link.run)
-    and to.first_run <= link.run
-    and not (to.retired_in is some(end) and end <= link.run)
-    and (from.retired_in == link.run or to.first_run == link.run)
+    and was_in_use(from, link.run - 1)
+    and was_in_use(to, link.run)
+    and not (was_in_use(from, link.run) and was_in_use(to, link.run - 1))
 }
 
 // How many items this run's links carried to the label with this number.
@@ -43,26 +108,48 @@ pub spec fn carried_to(links: [Link], run: Int, number: Int) -> Int {
   links.sum(link => if link.run == run and Int(link.to) == number { link.size } else { 0 })
 }
 
+pub spec fn carried_from(links: [Link], run: Int, number: Int) -> Int {
+  links.sum(link => if link.run == run and Int(link.from) == number { link.size } else { 0 })
+}
+
+// Whether a label that went missing in this run could have had this many members before it.
+pub spec fn could_have_had(links: [Link], run: Int, number: Int, size: Int) -> Bool {
+  carried_to(links, run - 1, number) <= size and carried_from(links, run, number) <= size
+}
+
 // Whether these flows could be the next run's, with labels up to `highest`.
 pub spec fn could_follow(flows: [Flow], lives: [Life], highest: Label) -> Bool {
   (every flow in flows {
     flow.size >= 1
-      and (if flow.from is some(from) { is_open(lives, from) } else { true })
-      and (if flow.to is some(to) {
-        is_open(lives, to) or lives.size < Int(to) <= Int(highest)
-      } else {
-        true
-      })
+      and (if flow.from is some(from) { 1 <= Int(from) <= lives.size } else { true })
+      and (if flow.to is some(to) { 1 <= Int(to) <= max(lives.size, Int(highest)) } else { true })
       and if flow.kind == :carried and flow.from is some(from) and flow.to is some(to) {
-        ends_in(flows, Int(from)) or Int(to) > lives.size
+        not flows_to(flows, Int(from)) or not flows_from(flows, Int(to))
       } else {
         true
       }
-  }) and has_distinct_routes(flows)
+  })
+    and (every index, life in lives {
+      flows_from(flows, index + 1) == has_group(life)
+        and (life.retired_in is none or not flows_to(flows, index + 1))
+    })
+    and has_distinct_routes(flows)
 }
 
-spec fn is_open(lives: [Life], label: Label) -> Bool {
-  1 <= Int(label) <= lives.size and lives[Int(label) - 1].retired_in is none
+// Whether these are just the labels that are resting.
+pub spec fn lists_resting(labels: [Label], lives: [Life]) -> Bool {
+  every label: Label {
+    labels.has(label) == (1 <= Int(label) <= lives.size and is_resting(lives[Int(label) - 1]))
+  }
+}
+
+// Whether these are just the labels that were resting or lose their groups in these flows, in
+// order.
+pub spec fn lists_absent(labels: [Label], flows: [Flow], resting: [Label]) -> Bool {
+  is_rising(labels) and every label: Label {
+    labels.has(label)
+      == (resting.has(label) or (flows_from(flows, Int(label)) and not flows_to(flows, Int(label))))
+  }
 }
 
 pub spec fn has_distinct_routes(flows: [Flow]) -> Bool {
@@ -79,10 +166,12 @@ pub spec fn holds_links(lives: [Life], links: [Link]) -> Bool {
   }
 }
 
-// Whether each label has the same first run and retirement in both.
+// Whether each label has the same first run, rests and retirement in both.
 pub spec fn same_spans(lives: [Life], others: [Life]) -> Bool {
   lives.size == others.size and every index, life in lives {
-    life.first_run == others[index].first_run and life.retired_in == others[index].retired_in
+    life.first_run == others[index].first_run
+      and life.retired_in == others[index].retired_in
+      and life.rests == others[index].rests
   }
 }
 
@@ -96,10 +185,14 @@ pub spec fn is_made_by(link: Link, flows: [Flow], run: Int) -> Bool {
   }
 }
 
-// Whether some items had this label before these flows, and none have it after them.
-pub spec fn ends_in(flows: [Flow], number: Int) -> Bool {
-  (any flow in flows { flow.from is some(from) and Int(from) == number })
-    and not (any flow in flows { flow.to is some(to) and Int(to) == number })
+// Whether some items had this label before these flows.
+pub spec fn flows_from(flows: [Flow], number: Int) -> Bool {
+  any flow in flows { flow.from is some(from) and Int(from) == number }
+}
+
+// Whether some have it after them.
+pub spec fn flows_to(flows: [Flow], number: Int) -> Bool {
+  any flow in flows { flow.to is some(to) and Int(to) == number }
 }
 
 pub spec fn is_by_run(links: [Link]) -> Bool {

@@ -19,14 +19,22 @@ fn choose_labels<Item: Key + Ordered + Owned + Copy, Group: Key + Owned + Copy>(
   options: Options,
 ) -> Map<Group, Label> {
   proved require every _, label in before { label < first_unused }
+  proved require every label in offered {
+    label < first_unused and remembered.has(label) and not is_used(before, label)
+  }
+
   claim every group: Group { result.has(group) == is_used(today, group) }
 
   claim is_one_to_one(result)
   claim every group, label in result {
-    label >= first_unused or qualifies(before, today, label, group, options)
+    label >= first_unused
+      or qualifies(before, today, label, group, options)
+      or (offered.has(label) and qualifies_again(remembered[label], today, group, options))
   }
 
-  claim every _, label in result { label >= first_unused or is_used(before, label) }
+  claim every _, label in result {
+    label >= first_unused or is_used(before, label) or offered.has(label)
+  }
 
   // No number is skipped, since the lineage would take it for a label in use.
   claim every _, label in result {
@@ -35,27 +43,52 @@ fn choose_labels<Item: Key + Ordered + Owned + Copy, Group: Key + Owned + Copy>(
 
   claim every item, group in today {
     if before.get(item) is some(label) and qualifies(before, today, label, group, options) {
-      result[group] < first_unused or is_used(result, label)
+      is_used(before, result[group]) or is_used(result, label)
+    }
+  }
+
+  claim every label in offered {
+    every group, given in result {
+      if qualifies_again(remembered[label], today, group, options) {
+        given < first_unused or is_used(result, label)
+      }
     }
   }
 
   least = least_members(today)
   new_sizes = sizes(today)
   var labels = Map<Group, Label>()
-  pass_labels(edit labels, ranked(overlaps(before, today, new_sizes), least, options))
-  returns = ranked(remembered_overlaps(remembered, offered, today, new_sizes), least, options)
-  pass_labels(edit labels, returns)
+  pass_labels(edit labels, heirs(before, today, new_sizes, least, options))
+  spec inherited = labels
+  prove every group, label in inherited {
+    qualifies(before, today, label, group, options) and is_used(before, label) and least.has(group)
+  }
+
+  prove every item, group in today {
+    if before.get(item) is some(label) and qualifies(before, today, label, group, options) {
+      inherited.has(group) or is_used(inherited, label)
+    }
+  }
+
+  pass_labels(edit labels, claimants(remembered, offered, today, new_sizes, least, options))
+  spec passed = labels
+  prove every group, label in passed {
+    least.has(group)
+      and (inherited.get(group) == label
+        or (offered.has(label) and qualifies_again(remembered[label], today, group, options)))
+  }
+
+  prove every label in offered {
+    every group, _ in least {
+      if qualifies_again(remembered[label], today, group, options) {
+        passed.has(group) or is_used(passed, label)
+      }
+    }
+  }
 
   var unlabeled = least.keys().filter(group => not labels.has(group))
   unlabeled.sort_by(group => least[group])
   prove every group in unlabeled { least.has(group) and not labels.has(group) }
-  spec passed = labels
-  prove every item, group in today {
-    if before.get(item) is some(label) and qualifies(before, today, label, group, options) {
-      passed.has(group) or is_used(passed, label)
-    }
-  }
-
   add_new_labels(edit labels, unlabeled, first_unused)
   prove every _, label in labels { Int(label) < Int(first_unused) + unlabeled.size }
   prove every _, label in labels {
@@ -65,11 +98,79 @@ fn choose_labels<Item: Key + Ordered + Owned + Copy, Group: Key + Owned + Copy>(
   }
 
   prove every group, label in passed { labels.get(group) == label }
+  prove every group, label in inherited { labels.get(group) == label }
   prove every label: Label {
-    if is_used(passed, label) { is_used(labels, label) }
+    if is_used(passed, label) or is_used(inherited, label) { is_used(labels, label) }
   }
 
   labels
+}
+
+// Returns the groups that qualify for the last run's labels, best first.
+fn heirs<Item: Key + Ordered + Owned + Copy, Group: Key + Owned + Copy>(
+  before: Map<Item, Label>,
+  today: Map<Item, Group>,
+  new_sizes: Map<Group, Int>,
+  least: Map<Group, Item>,
+  options: Options,
+) -> List<Overlap<Group>> {
+  proved require every group, size in new_sizes { size == size_of(today, group) }
+  claim every it in result { qualifies(before, today, it.label, it.group, options) }
+  claim every it in result { is_used(today, it.group) and is_used(before, it.label) }
+  claim every item, group in today {
+    if before.get(item) is some(label) and qualifies(before, today, label, group, options) {
+      any it in result { it.group == group and it.label == label }
+    }
+  }
+
+  ranked(overlaps(before, today, new_sizes), least, options)
+}
+
+// Returns the groups that qualify for the resting labels that are offered, best first.
+fn claimants<Item: Key + Ordered + Owned + Copy, Group: Key + Owned + Copy>(
+  remembered: Map<Label, List<Item>>,
+  offered: [Label],
+  today: Map<Item, Group>,
+  new_sizes: Map<Group, Int>,
+  least: Map<Group, Item>,
+  options: Options,
+) -> List<Overlap<Group>> {
+  proved require every group, size in new_sizes { size == size_of(today, group) }
+  proved require every label in offered { remembered.has(label) }
+  claim every it in result {
+    offered.has(it.label)
+      and is_used(today, it.group)
+      and qualifies_again(remembered[it.label], today, it.group, options)
+  }
+
+  claim every label in offered {
+    every group: Group {
+      if qualifies_again(remembered[label], today, group, options) {
+        any it in result { it.group == group and it.label == label }
+      }
+    }
+  }
+
+  var found = List<Overlap<Group>>()
+  for at, next in offered {
+    invariant every it in found {
+      offered.has(it.label)
+        and is_used(today, it.group)
+        and is_overlap(it, remembered[it.label], today)
+    }
+
+    invariant every label in offered[..at] {
+      every group: Group {
+        if qualifies_again(remembered[label], today, group, options) {
+          any it in found { it.group == group and it.label == label }
+        }
+      }
+    }
+
+    found.append(remembered_overlaps(next, remembered[next], today, new_sizes))
+  }
+
+  ranked(found, least, options)
 }
 
 fn least_members<Item: Key + Ordered + Owned + Copy, Group: Key + Owned + Copy>(
@@ -91,6 +192,7 @@ fn overlaps<Item: Key + Owned + Copy, Group: Key + Owned + Copy>(
   today: Map<Item, Group>,
   new_sizes: Map<Group, Int>,
 ) -> List<Overlap<Group>> {
+  proved require every group, size in new_sizes { size == size_of(today, group) }
   claim every it in result {
     it.shared == shared_by(before, today, it.label, it.group)
       and it.shared >= 1
@@ -151,26 +253,45 @@ fn count_pairs<Item: Key + Owned + Copy, Group: Key + Owned + Copy>(
 // Each remembered member is looked up once, so a resting label is only compared with the groups
 // that have some of them.
 fn remembered_overlaps<Item: Key + Owned + Copy, Group: Key + Owned + Copy>(
-  remembered: Map<Label, List<Item>>,
-  offered: [Label],
+  label: Label,
+  members: [Item],
   today: Map<Item, Group>,
   new_sizes: Map<Group, Int>,
 ) -> List<Overlap<Group>> {
-  var found = List<Overlap<Group>>()
-  for label in offered {
-    members = remembered[label]
-    for group, shared in tally(members.filter_map(item => today.get(item))) {
-      found.push(Overlap {
-        label,
-        group,
-        shared,
-        old_size: members.size,
-        new_size: new_sizes[group],
-      })
+  proved require every group, size in new_sizes { size == size_of(today, group) }
+  claim every it in result {
+    it.label == label and is_used(today, it.group) and is_overlap(it, members, today)
+  }
+
+  claim every group: Group {
+    if members.count(item => today.get(item) == group) >= 1 {
+      any it in result { it.group == group }
     }
   }
 
-  found
+  groups = members.filter_map(item => today.get(item))
+  prove every group: Group {
+    groups.count(it => it == group) == members.count(item => today.get(item) == group)
+  }
+
+  tally(groups).map((group, shared) => Overlap {
+    label,
+    group,
+    shared,
+    old_size: members.size,
+    new_size: new_sizes[group],
+  })
+}
+
+spec fn is_overlap<Item: Key + Owned + Copy, Group: Key + Owned + Copy>(
+  overlap: Overlap<Group>,
+  members: [Item],
+  today: Map<Item, Group>,
+) -> Bool {
+  overlap.shared == members.count(item => today.get(item) == overlap.group)
+    and overlap.shared >= 1
+    and overlap.old_size == members.size
+    and overlap.new_size == size_of(today, overlap.group)
 }
 
 // Returns the overlaps that have both shares, best first.
@@ -179,6 +300,11 @@ fn ranked<Item: Key + Ordered + Owned + Copy, Group: Key + Owned + Copy>(
   least: Map<Group, Item>,
   options: Options,
 ) -> List<Overlap<Group>> {
+  claim every it in result { (old found).has(it) and may_inherit(it, options) }
+  claim every it in old found {
+    if may_inherit(it, options) { result.has(it) }
+  }
+
   var candidates = found.filter(overlap => may_inherit(overlap, options))
 
   // The most shared members win, then the fewest unshared ones, and then the oldest label. The last
@@ -198,7 +324,9 @@ fn pass_labels<Group: Key + Owned + Copy>(
   edit labels: Map<Group, Label>,
   candidates: [Overlap<Group>],
 ) {
+  proved require is_one_to_one(labels) and every it in candidates { not is_used(labels, it.label) }
   claim is_one_to_one(labels)
+  claim every group, label in old labels { labels.get(group) == label }
   claim every group, label in labels {
     (old labels).get(group) == label
       or any it in candidates { it.group == group and it.label == label }
@@ -208,6 +336,7 @@ fn pass_labels<Group: Key + Owned + Copy>(
 
   var passed = Set<Label>()
   for candidate in candidates {
+    invariant every group, label in labels { passed.has(label) or (old labels).get(group) == label }
     invariant every label in passed { is_used(labels, label) }
 
     if labels.has(candidate.group) or passed.has(candidate.label) { continue }

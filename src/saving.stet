@@ -29,6 +29,8 @@ pub SavedLabel<Item: Owned + Json> is Json { omits_defaults = true }
 
 // The label's life, without its links.
 fn SavedLabel.life(self) -> Life {
+  claim result == life_of(self)
+
   Life { first_run: @first_run, retired_in: @retired_in, rests: @rests }
 }
 
@@ -76,14 +78,24 @@ pub Tracker<Item: Key + Ordered + Owned + Copy> is StandIn {
     prove every index, entry in saved.labels {
       entry.members.size == size_of(labels, Label(index + 1))
     } by {
-      members_are_counted(saved.labels, labels, index)
+      members_are_counted(entry.members, labels, Label(index + 1))
     }
 
+    prove every index, entry in saved.labels {
+      has_group(lineage.lives[index]) == has_group(life_of(entry))
+        and is_resting(lineage.lives[index]) == is_resting(life_of(entry))
+        and missing_since(lineage.lives, Label(index + 1)) == went_missing(life_of(entry))
+    }
+
+    prove every label, members in remembered { members == saved.labels[Int(label) - 1].remembered }
+    prove remembers_resting(remembered, lineage.lives)
+    prove remembered_apart(remembered, lineage.lives)
+    prove remembers_carried(remembered, lineage.lives, lineage.links)
     Tracker { labels, lineage, remembered }
   }
 }
 
-// Whether the saved form holds the tracker's runs, labels, members and links, and no others.
+// Whether the saved form holds the tracker's runs, labels, members, rests and links, and no others.
 pub spec fn is_saved_form<Item: Key + Ordered + Owned + Copy>(
   saved: Saved<Item>,
   tracker: Tracker<Item>,
@@ -92,6 +104,7 @@ pub spec fn is_saved_form<Item: Key + Ordered + Owned + Copy>(
     and saved.label_count == tracker.lineage.label_count()
     and lists_spans(saved.labels, tracker.lineage.lives)
     and lists_members(saved.labels, tracker.labels)
+    and lists_remembered(saved.labels, tracker.remembered)
     and is_permutation(saved.links, tracker.lineage.links)
 }
 
@@ -99,20 +112,31 @@ pub spec fn is_saved_form<Item: Key + Ordered + Owned + Copy>(
 pub spec fn is_consistent<Item: Key + Owned + Copy>(saved: Saved<Item>) -> Bool {
   saved.label_count == saved.labels.size
     and entries_fit(saved.labels)
+    and remembered_fit(saved.labels)
     and spans_fit(lives_of(saved.labels), saved.run_count)
     and links_fit(saved.links, lives_of(saved.labels), saved.run_count)
     and is_by_run(saved.links)
     and every index, entry in saved.labels {
       carried_to(saved.links, saved.run_count, index + 1) <= entry.members.size
+        and if is_resting(life_of(entry)) {
+          could_have_had(
+            saved.links,
+            went_missing(life_of(entry)),
+            index + 1,
+            entry.remembered.size,
+          )
+        } else {
+          true
+        }
     }
 }
 
-// Whether the labels count up from 1, just the retired ones have no members, and no item is given
+// Whether the labels count up from 1, just those in use have members, and no item is given
 // twice.
 spec fn entries_fit<Item: Key + Owned + Copy>(entries: [SavedLabel<Item>]) -> Bool {
   every index, entry in entries {
     Int(entry.label) == index + 1
-      and entry.members.is_empty() == (entry.retired_in is not none)
+      and entry.members.is_empty() != has_group(life_of(entry))
       and entry.members.all_distinct(item => item)
       and every earlier in 0..index {
         every item in entry.members { not entries[earlier].members.has(item) }
@@ -120,8 +144,25 @@ spec fn entries_fit<Item: Key + Owned + Copy>(entries: [SavedLabel<Item>]) -> Bo
   }
 }
 
+// Whether just the resting labels remember members, and no item is given twice among those that
+// went missing in the same run.
+spec fn remembered_fit<Item: Key + Owned + Copy>(entries: [SavedLabel<Item>]) -> Bool {
+  every index, entry in entries {
+    entry.remembered.is_empty() != is_resting(life_of(entry))
+      and entry.remembered.all_distinct(item => item)
+      and every earlier in 0..index {
+        went_missing(life_of(entries[earlier])) != went_missing(life_of(entry))
+          or every item in entry.remembered { not entries[earlier].remembered.has(item) }
+      }
+  }
+}
+
+spec fn life_of<Item: Owned>(entry: SavedLabel<Item>) -> Life {
+  Life { first_run: entry.first_run, retired_in: entry.retired_in, rests: entry.rests }
+}
+
 spec fn lives_of<Item: Owned>(entries: [SavedLabel<Item>]) -> [Life] {
-  entries.map(entry => Life { first_run: entry.first_run, retired_in: entry.retired_in })
+  entries.map(entry => life_of(entry))
 }
 
 spec fn lists_spans<Item: Owned>(entries: [SavedLabel<Item>], lives: [Life]) -> Bool {
@@ -129,6 +170,7 @@ spec fn lists_spans<Item: Owned>(entries: [SavedLabel<Item>], lives: [Life]) -> 
     Int(entry.label) == index + 1
       and entry.first_run == lives[index].first_run
       and entry.retired_in == lives[index].retired_in
+      and entry.rests == lives[index].rests
   }
 }
 
@@ -144,12 +186,20 @@ spec fn lists_members<Item: Key + Owned + Copy>(
     }
 }
 
+spec fn lists_remembered<Item: Key + Owned + Copy>(
+  entries: [SavedLabel<Item>],
+  remembered: Map<Label, List<Item>>,
+) -> Bool {
+  every entry in entries { entry.remembered == (remembered.get(entry.label) else []) }
+}
+
 fn saved_labels<Item: Key + Owned + Copy>(
   lives: [Life],
   labels: Map<Item, Label>,
   remembered: Map<Label, List<Item>>,
 ) -> List<SavedLabel<Item>> {
   claim lists_spans(result, lives) and lists_members(result, labels)
+  claim lists_remembered(result, remembered)
   claim every entry in result { entry.members.all_distinct(item => item) }
 
   var entries = List<SavedLabel<Item>>()
@@ -180,7 +230,7 @@ fn read_labels<Item: Key + Owned + Copy>(entries: [SavedLabel<Item>]) -> Map<Ite
   claim (result is not none) == entries_fit(entries)
   claim if result is some(labels) {
     lists_members(entries, labels) and every index, entry in entries {
-      Int(entry.label) == index + 1 and (entry.retired_in is none) == is_used(labels, entry.label)
+      Int(entry.label) == index + 1 and has_group(life_of(entry)) == is_used(labels, entry.label)
     }
   }
 
@@ -225,19 +275,63 @@ fn add_members<Item: Key + Owned + Copy>(
 fn read_remembered<Item: Key + Owned + Copy>(
   entries: [SavedLabel<Item>],
 ) -> Map<Label, List<Item>>? {
+  proved require every index, entry in entries { Int(entry.label) == index + 1 }
+  claim (result is not none) == remembered_fit(entries)
+  claim if result is some(found) { holds_remembered(found, entries) }
+
   var remembered = Map<Label, List<Item>>(), seen = Set<(Int, Item)>()
-  for entry in entries {
+  for index, entry in entries {
+    invariant remembered_fit(entries[..index]) and holds_remembered(remembered, entries[..index])
+    invariant every key: (Int, Item) {
+      seen.has(key) == any it in entries[..index] {
+        went_missing(life_of(it)) == key.0 and it.remembered.has(key.1)
+      }
+    }
+
     since = entry.life().resting_since()
     if entry.remembered.is_empty() != (since is none) { return none }
     run = since else continue
 
     // Labels that went missing together had their last members in the same run.
-    for item in entry.remembered {
-      if not seen.add((run, item)) { return none }
-    }
-
+    if not add_seen(edit seen, run, entry.remembered) { return none }
     remembered[entry.label] = entry.remembered
   }
 
   remembered
+}
+
+spec fn holds_remembered<Item: Key + Owned + Copy>(
+  remembered: Map<Label, List<Item>>,
+  entries: [SavedLabel<Item>],
+) -> Bool {
+  lists_remembered(entries, remembered)
+    and every label, members in remembered { 1 <= Int(label) <= entries.size and members.size >= 1 }
+}
+
+// Adds each of the items with this run. Returns false if one of them is there already.
+fn add_seen<Item: Key + Owned + Copy>(
+  edit seen: Set<(Int, Item)>,
+  run: Int,
+  members: [Item],
+) -> Bool {
+  claim result
+    == (members.all_distinct(item => item)
+      and every item in members { not (old seen).has((run, item)) })
+  claim if result {
+    every key: (Int, Item) {
+      seen.has(key) == ((old seen).has(key) or (key.0 == run and members.has(key.1)))
+    }
+  }
+
+  for at, next in members {
+    invariant members[..at].all_distinct(item => item)
+    invariant every item in members[..at] { not (old seen).has((run, item)) }
+    invariant every key: (Int, Item) {
+      seen.has(key) == ((old seen).has(key) or (key.0 == run and members[..at].has(key.1)))
+    }
+
+    if not seen.add((run, next)) { return false }
+  }
+
+  true
 }

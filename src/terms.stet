@@ -45,6 +45,37 @@ pub spec fn qualifies<Item: Key + Owned + Copy, Group: Key + Owned + Copy>(
     and shared * options.new_share.whole >= size_of(today, group) * options.new_share.part
 }
 
+// The same, for a resting label's last members. They all count, wherever they are today.
+pub spec fn qualifies_again<Item: Key + Owned + Copy, Group: Key + Owned + Copy>(
+  members: [Item],
+  today: Map<Item, Group>,
+  group: Group,
+  options: Options,
+) -> Bool {
+  shared = members.count(item => today.get(item) == group)
+  shared >= 1
+    and shared * options.old_share.whole >= members.size * options.old_share.part
+    and shared * options.new_share.whole >= size_of(today, group) * options.new_share.part
+}
+
+// Whether these are just the items that have this label, once each.
+pub spec fn are_members<Item: Key + Owned + Copy>(
+  members: [Item],
+  labels: Map<Item, Label>,
+  label: Label,
+) -> Bool {
+  members.all_distinct(item => item)
+    and (every item in members { labels.get(item) == label })
+    and every item, it in labels { it != label or members.has(item) }
+}
+
+// Whether the labels are in order, and none is repeated.
+pub spec fn is_rising(labels: [Label]) -> Bool {
+  every j in 0..labels.size {
+    every i in 0..j { labels[i] < labels[j] }
+  }
+}
+
 // Whether no two groups have the same label.
 pub spec fn is_one_to_one<Group: Key + Owned + Copy>(labels: Map<Group, Label>) -> Bool {
   every a, label in labels {
@@ -109,11 +140,11 @@ pub spec fn go_as_a_group<Item: Key + Owned + Copy>(
   options: Options,
 ) -> Bool {
   count = items_between(before, after, from, to)
-  (is_retired, is_new) = (not is_used(after, from), not is_used(before, to))
+  (is_ended, is_new) = (not is_used(after, from), not is_used(before, to))
   (old_size, new_size) = (size_in_both(before, after, from), size_in_both(after, before, to))
-  (is_retired and reaches(options.link_share, count, old_size))
+  (is_ended and reaches(options.link_share, count, old_size))
     or (is_new and reaches(options.link_share, count, new_size))
-    or (is_retired
+    or (is_ended
       and is_new
       and reaches(options.old_share, count, old_size)
       and reaches(options.new_share, count, new_size))
@@ -235,4 +266,9 @@ pub spec fn lists_events(events: [Event], flows: [Flow]) -> Bool {
 // How many items the flows bring to this label.
 pub spec fn inflow(flows: [Flow], label: Label) -> Int {
   flows.sum(flow => if flow.to == label { flow.size } else { 0 })
+}
+
+// How many items the flows take from this label to any label.
+pub spec fn outflow(flows: [Flow], label: Label) -> Int {
+  flows.sum(flow => if flow.from == label and flow.to is not none { flow.size } else { 0 })
 }

@@ -1,21 +1,24 @@
 // Carries labels from one run to the next.
-part lineage, matching, saving, lemmas/tracker
+part lineage, matching, resting, saving, lemmas/lineage, lemmas/tracker
 
 import bytes { Bytes }
 import json { Json }
-import ./flows { Flow, find_flows, flows_show_use, inflow_is_size }
+import ./flows { Flow, find_flows, flows_show_use, inflow_is_size, outflow_is_within_size }
 import ./grouping { Grouping }
 import ./label { Label, label_of }
 import ./lineage_terms {
-  carried_to, could_follow, could_link, ends_in, has_distinct_routes, has_no_repeats, holds_links,
-  is_by_run, is_made_by, links_fit, same_spans, spans_fit,
+  begins_in, carried_from, carried_to, could_follow, could_have_had, could_link, flows_from,
+  flows_to, goes_on, has_distinct_routes, has_group, has_no_repeats, holds_links, is_by_run,
+  is_made_by, is_resting, links_fit, lists_absent, lists_resting, missed_by, rests_fit, same_spans,
+  span_fits, spans_fit, was_in_use, went_missing,
 }
 import ./options { Options }
 import ./report { Report, make_report }
 import ./tally { sizes, tally }
 import ./terms {
-  accounts_for, has_right_kind, inflow, is_one_to_one, is_used, lists_changes, lists_difference,
-  lists_events, qualifies, really_changed, shared_by, size_of,
+  accounts_for, are_members, has_right_kind, inflow, is_one_to_one, is_rising, is_used,
+  lists_changes, lists_difference, lists_events, outflow, qualifies, qualifies_again,
+  really_changed, shared_by, size_of,
 }
 
 pub type Tracker<Item: Key + Ordered + Owned + Copy> {
@@ -26,10 +29,13 @@ pub type Tracker<Item: Key + Ordered + Owned + Copy> {
   remembered: Map<Label, List<Item>>,
 }
   claim every _, label in @labels { 1 <= Int(label) <= @lineage.label_count() }
-  // A label that was given out is marked as retired exactly when no item has it.
+  // A label that was given out is marked as resting or retired exactly when no item has it.
   claim every index, life in @lineage.lives {
-    (life.retired_in is none) == is_used(@labels, Label(index + 1))
+    has_group(life) == is_used(@labels, Label(index + 1))
   }
+  claim remembers_resting(@remembered, @lineage.lives)
+  claim remembered_apart(@remembered, @lineage.lives)
+  claim remembers_carried(@remembered, @lineage.lives, @lineage.links)
   // The last run carried no more items to a label than it has.
   claim every index, _ in @lineage.lives {
     carried_to(@lineage.links, @lineage.run_count, index + 1) <= size_of(@labels, Label(index + 1))
@@ -48,6 +54,7 @@ pub fn Tracker.advance<Item: Key + Ordered + Owned + Copy, Group: Key + Owned + 
 ) -> Report<Item, Group> {
   spec before = old @labels
   spec used = (old @lineage).label_count()
+  spec rested = old @remembered
 
   // Each of today's groups gets a label, which each of its members then has.
   claim every group: Group { result.labels.has(group) == is_used(today.group_of, group) }
@@ -63,22 +70,39 @@ pub fn Tracker.advance<Item: Key + Ordered + Owned + Copy, Group: Key + Owned + 
   // No two groups have the same label.
   claim is_one_to_one(result.labels)
 
-  // A label is either brand new, or passes to a group that has the required shares.
+  // A label is brand new, or it passes or returns to a group that has the required shares.
   claim every group, label in result.labels {
-    Int(label) > used or qualifies(before, today.group_of, label, group, options)
-  }
-
-  // A group that qualifies for a label only gets a new one if another group took that label.
-  claim every item, group in today.group_of {
-    if before.get(item) is some(label)
-        and qualifies(before, today.group_of, label, group, options) {
-      Int(result.labels[group]) <= used or is_used(result.labels, label)
+    if is_used(before, label) {
+      qualifies(before, today.group_of, label, group, options)
+    } else {
+      Int(label) > used or may_return(old self, today.group_of, label, group, options)
     }
   }
 
-  // A label that nobody had in the last run is brand new, so a retired one can't come back.
+  // A group that qualifies for a label of the last run only gets a new or a resting one if another
+  // group took that label.
+  claim every item, group in today.group_of {
+    if before.get(item) is some(label)
+        and qualifies(before, today.group_of, label, group, options) {
+      is_used(before, result.labels[group]) or is_used(result.labels, label)
+    }
+  }
+
+  // A group that a resting label may return to only gets a new one if another group took that
+  // label.
+  claim every label, _ in rested {
+    every group, given in result.labels {
+      if may_return(old self, today.group_of, label, group, options) {
+        Int(given) <= used or is_used(result.labels, label)
+      }
+    }
+  }
+
+  // A label that was neither in use nor resting is brand new, so a retired one can't come back.
   claim @lineage.label_count() >= used
-  claim every _, label in @labels { Int(label) > used or is_used(before, label) }
+  claim every _, label in @labels {
+    Int(label) > used or is_used(before, label) or rested.has(label)
+  }
 
   // The flows count every item once.
   claim accounts_for(result.flows, before, @labels)
@@ -99,16 +123,20 @@ pub fn Tracker.advance<Item: Key + Ordered + Owned + Copy, Group: Key + Owned + 
   // The events are just those that the links call for.
   claim lists_events(result.events, result.flows)
 
-  // The lineage gains this run's new labels, retirements and links, and nothing else changes.
+  // The lineage gains this run's new labels, rests, returns, retirements and links, and nothing
+  // else changes.
   claim @lineage.run_count == old @lineage.run_count + 1
   claim every index, life in @lineage.lives {
     if (old @lineage.lives).get(index) is some(earlier) {
-      life.first_run == earlier.first_run
-        and life.retired_in
-          == (earlier.retired_in
-            else if is_used(@labels, Label(index + 1)) { none } else { some(@lineage.run_count) })
+      goes_on(
+        life,
+        earlier,
+        @lineage.run_count,
+        is_used(@labels, Label(index + 1)),
+        options.allowance,
+      )
     } else {
-      life.first_run == @lineage.run_count and life.retired_in is none
+      begins_in(life, @lineage.run_count)
     }
   }
 
@@ -117,67 +145,176 @@ pub fn Tracker.advance<Item: Key + Ordered + Owned + Copy, Group: Key + Owned + 
       == ((old @lineage).links.has(link) or is_made_by(link, result.flows, @lineage.run_count))
   }
 
-  first_unused = Label(@lineage.label_count() + 1)
-  resting = @remembered.keys()
-  offered = resting.filter(label => @lineage.runs_missed(label) <= options.allowance)
-  labels = choose_labels(@labels, @remembered, offered, today.group_of, first_unused, options)
+  // A resting label remembers just the members that it last had.
+  claim remembers_last(@remembered, rested, before)
+
+  // The three lists have just the labels whose status changed.
+  claim lists_turnover(result.began_resting, result.returned, result.retired, old self, self)
+
+  labels = @choose(today.group_of, options)
   after = relabeled(today.group_of, labels)
   flows = find_flows(@labels, after, options)
   highest = highest_label(labels)
   prove every _, label in labels { is_used(after, label) }
-  prove every _, label in after {
-    label <= highest and (Int(label) > used or is_used(before, label))
-  }
-
+  prove every _, label in after { is_used(labels, label) }
   prove every number in used + 1..=Int(highest) { is_used(labels, Label(number)) }
-  prove every number in used + 1..=Int(highest) { is_used(after, Label(number)) }
-  proof flows_follow(self, after, flows, highest, options)
-  absent = @lineage.record(highest, flows, resting, options.allowance)
+  prove could_be_next(self, after, highest)
 
-  // The lineage now counts every label in use, so the next run's new labels are past them all.
-  prove every _, label in labels { 1 <= Int(label) <= @lineage.label_count() }
+  var report = make_report(@labels, after, labels, flows)
+  (began_resting, returned, retired) = @record(after, report.flows, highest, options)
+  report.began_resting = began_resting
+  report.returned = returned
+  report.retired = retired
+  report
+}
 
-  prove every index, _ in @lineage.lives { index < used or is_used(after, Label(index + 1)) }
-  prove every index, _ in @lineage.lives {
-    ends_in(flows, index + 1)
-      == (is_used(@labels, Label(index + 1)) and not is_used(after, Label(index + 1)))
+// Returns a label for each of today's groups.
+fn Tracker.choose<Item: Key + Ordered + Owned + Copy, Group: Key + Owned + Copy>(
+  self,
+  today: Map<Item, Group>,
+  options: Options,
+) -> Map<Group, Label> {
+  spec used = @lineage.label_count()
+  claim every group: Group { result.has(group) == is_used(today, group) }
+  claim is_one_to_one(result)
+  claim every group, label in result {
+    if is_used(@labels, label) {
+      qualifies(@labels, today, label, group, options)
+    } else {
+      Int(label) > used or may_return(self, today, label, group, options)
+    }
+  }
+
+  claim every _, label in result {
+    Int(label) > used or is_used(@labels, label) or @remembered.has(label)
+  }
+
+  claim every _, label in result {
+    every number in used + 1..Int(label) { is_used(result, Label(number)) }
+  }
+
+  claim every item, group in today {
+    if @labels.get(item) is some(label) and qualifies(@labels, today, label, group, options) {
+      is_used(@labels, result[group]) or is_used(result, label)
+    }
+  }
+
+  claim every label, _ in @remembered {
+    every group, given in result {
+      if may_return(self, today, label, group, options) {
+        Int(given) <= used or is_used(result, label)
+      }
+    }
+  }
+
+  offered = @remembered.keys().filter(label => @lineage.runs_missed(label) <= options.allowance)
+  prove every label: Label {
+    offered.has(label)
+      == (@remembered.has(label)
+        and missed_by(@lineage.lives[Int(label) - 1], @lineage.run_count) <= options.allowance)
+  }
+
+  choose_labels(@labels, @remembered, offered, today, Label(@lineage.label_count() + 1), options)
+}
+
+// Makes `after` the last run. Returns the labels that began to rest, returned and were retired.
+fn Tracker.record(
+  edit self,
+  take after: Map<Item, Label>,
+  flows: [Flow],
+  highest: Label,
+  options: Options,
+) -> (List<Label>, List<Label>, List<Label>) {
+  spec before = old @labels
+  proved require could_be_next(self, after, highest) and accounts_for(flows, @labels, after)
+  proved require every flow in flows { has_right_kind(flow, @labels, after, options) }
+  claim identical(@labels, old after)
+  claim @lineage.label_count() >= (old @lineage).label_count()
+  claim @lineage.run_count == old @lineage.run_count + 1
+  claim every index, life in @lineage.lives {
+    if (old @lineage.lives).get(index) is some(earlier) {
+      goes_on(
+        life,
+        earlier,
+        @lineage.run_count,
+        is_used(@labels, Label(index + 1)),
+        options.allowance,
+      )
+    } else {
+      begins_in(life, @lineage.run_count)
+    }
+  }
+
+  claim every link: Link {
+    @lineage.links.has(link)
+      == ((old @lineage).links.has(link) or is_made_by(link, flows, @lineage.run_count))
+  }
+
+  claim remembers_last(@remembered, old @remembered, before)
+  claim lists_turnover(result.0, result.1, result.2, old self, self)
+
+  spec earlier = self
+  prove every label: Label {
+    flows_from(flows, Int(label)) == is_used(@labels, label)
+      and flows_to(flows, Int(label)) == is_used(after, label)
   } by {
-    flows_show_use(flows, @labels, after, Label(index + 1))
+    flows_show_use(flows, @labels, after, label)
   }
 
-  prove every index, life in @lineage.lives {
-    (life.retired_in is none) == is_used(after, Label(index + 1))
+  proof flows_follow(self, after, flows, highest, options)
+  absent = @lineage.record(highest, flows, @remembered.keys(), options.allowance)
+  spec lives = @lineage.lives
+  prove statuses_follow(lives, earlier.lineage.lives, @labels, after, @lineage.run_count) by {
+    statuses_go_on(
+      lives, earlier.lineage.lives, @labels, after, flows, @lineage.run_count, options.allowance,
+    )
   }
 
-  prove every index, _ in @lineage.lives {
+  began_resting = absent.filter(label => @lineage.runs_missed(label) == 1)
+  returned = absent.filter(label => @lineage.status(label) == :in_use)
+  retired = absent.filter(label => @lineage.status(label) == :retired)
+  prove is_rising(began_resting) and is_rising(returned) and is_rising(retired)
+  prove every label: Label {
+    began_resting.has(label) == (is_used(@labels, label) and is_resting(lives[Int(label) - 1]))
+  }
+
+  @remembered.retain((label, _) => @lineage.status(label) == :resting)
+  prove every label: Label {
+    @remembered.get(label)
+      == if earlier.remembered.has(label) and is_resting(lives[Int(label) - 1]) {
+        earlier.remembered.get(label)
+      } else {
+        none
+      }
+  }
+
+  remember(edit @remembered, @labels, began_resting)
+  prove every label: Label {
+    @remembered.has(label) == (1 <= Int(label) <= lives.size and is_resting(lives[Int(label) - 1]))
+  }
+
+  prove remembers_last(@remembered, earlier.remembered, @labels)
+  prove remembers_resting(@remembered, lives)
+  proof still_apart(earlier, @remembered, lives, after)
+  prove every label, members in @remembered {
+    could_have_had(@lineage.links, missing_since(lives, label), Int(label), members.size)
+  } by {
+    if not earlier.remembered.has(label) {
+      members_are_counted(members, @labels, label)
+      outflow_is_within_size(flows, @labels, after, label)
+    }
+  }
+
+  prove every index, _ in lives {
     carried_to(@lineage.links, @lineage.run_count, index + 1) <= size_of(after, Label(index + 1))
   } by {
     inflow_is_size(flows, @labels, after, Label(index + 1))
   }
 
-  var report = make_report(@labels, after, labels, flows)
-  report.began_resting = absent.filter(label => @lineage.runs_missed(label) == 1)
-  report.returned = absent.filter(label => @lineage.is_current(label))
-  report.retired = absent.filter(label => @lineage.status(label) == :retired)
-  @remembered.retain((label, _) => @lineage.status(label) == :resting)
-  remember(edit @remembered, @labels, Set.of(report.began_resting))
   @labels = after
-  report
+  (began_resting, returned, retired)
 }
 
-// Adds the members that these labels had.
-fn remember<Item: Key + Owned + Copy>(
-  edit remembered: Map<Label, List<Item>>,
-  before: Map<Item, Label>,
-  labels: Set<Label>,
-) {
-  if labels.is_empty() { return }
-  for item, label in before {
-    if labels.has(label) { remembered.get_or_insert(label, []).push(item) }
-  }
-}
-
-// If this is written out in `advance`, importers are left claims to prove (test/importer.sh).
 fn highest_label<Group: Key + Owned + Copy>(labels: Map<Group, Label>) -> Label {
   claim every _, label in labels { label <= result }
   claim result == Label(0) or is_used(labels, result)

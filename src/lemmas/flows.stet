@@ -69,6 +69,44 @@ proof fn inflow_counts<Item: Key + Owned + Copy>(
   }
 }
 
+// The flows out of a label to others take no more items than it had.
+pub proof fn outflow_is_within_size<Item: Key + Owned + Copy>(
+  flows: [Flow],
+  before: Map<Item, Label>,
+  after: Map<Item, Label>,
+  label: Label,
+) {
+  require accounts_for(flows, before, after)
+  claim outflow(flows, label) <= size_of(before, label)
+
+  outflow_counts(flows, before, after, label, flows.size)
+  went = after.entry_list()
+    .filter(entry => before.get(entry.key) == label and has_route(flows, label, entry.value))
+  had = before.entry_list().filter(entry => entry.value == label)
+  prove outflow(flows, label) == went.size
+  pigeonhole(went, entry => entry.key, had.map(entry => entry.key))
+}
+
+proof fn outflow_counts<Item: Key + Owned + Copy>(
+  flows: [Flow],
+  before: Map<Item, Label>,
+  after: Map<Item, Label>,
+  label: Label,
+  count: Int,
+) {
+  require accounts_for(flows, before, after), 0 <= count <= flows.size
+  decreases count
+  claim outflow(flows[..count], label) == after.entry_list().count(
+    entry => before.get(entry.key) == label and has_route(flows[..count], label, entry.value)
+  )
+
+  if count > 0 {
+    outflow_counts(flows, before, after, label, count - 1)
+    last = flows[count - 1]
+    prove not has_route(flows[..count - 1], last.from, last.to)
+  }
+}
+
 spec fn has_route(flows: [Flow], from: Label?, to: Label?) -> Bool {
   any flow in flows { flow.from == from and flow.to == to }
 }
