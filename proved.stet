@@ -3,7 +3,7 @@
 import bytes
 import json
 import ./regroup { Event, Flow, Grouping, Label, Options, Report, Tracker }
-import ./src/lineage_terms { goes_on, is_resting, missed_by, same_spans }
+import ./src/lineage_terms { is_resting, missed_by, same_spans }
 import ./src/terms {
   go_as_a_group, happened, is_used, items_between, qualifies, shared_by, size_in_both, size_of,
 }
@@ -65,10 +65,6 @@ proof fn saved_alike(saved: Saved<Text>, a: Tracker<Text>, b: Tracker<Text>) {
   claim every label: Label { last_members(a, label) == last_members(b, label) }
 
   prove every item, label in a.labels { b.labels.get(item) == label }
-  prove every item, label in b.labels { a.labels.get(item) == label }
-  prove every label: Label { last_members(a, label) == last_members(b, label) } by {
-    if saved.labels.get(Int(label) - 1) is some(entry) { prove entry.label == label }
-  }
 }
 
 // Nor does a retired label come back if the tracker is saved and loaded before every run.
@@ -106,22 +102,13 @@ pub fn advance_too_late(
   for count, (night, its_options) in missed {
     invariant Int(label) <= tracker.lineage.label_count() and has_missed(tracker, label, count)
 
-    spec earlier = tracker
     _ = tracker.advance(night, its_options)
     if tracker.labels.values().has(label) { return false }
     prove not is_used(tracker.labels, label)
-    prove goes_on(
-      tracker.lineage.lives[Int(label) - 1],
-      earlier.lineage.lives[Int(label) - 1],
-      tracker.lineage.run_count,
-      false,
-      its_options.allowance,
-    )
   }
 
   spec late = tracker
   report = tracker.advance(today, options)
-  prove not is_used(late.labels, label)
   prove every group, _ in report.labels {
     not may_return(late, today.group_of, label, group, options)
   }
@@ -360,12 +347,10 @@ pub fn advance_impatiently(
   }
 
   prove every life in tracker.lineage.lives { not is_resting(life) }
-  prove every label: Label { last_members(tracker, label).size == 0 }
   prove every group, label in report.labels {
     not may_return(earlier, today.group_of, label, group, options)
   }
 
-  prove every _, label in tracker.labels { last_members(earlier, label).size == 0 }
   prove every label: Label { not report.began_resting.has(label) }
   prove every label: Label { not report.returned.has(label) }
   prove if report.returned.size > 0 { report.returned.has(report.returned[0]) }

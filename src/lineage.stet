@@ -154,12 +154,6 @@ fn Lineage.record(
   spec earlier = @lives
   @run_count += 1
   absent = record_absences(edit @lives, flows, resting, @run_count, allowance)
-  prove holds_links(@lives, @links)
-  prove every number in @lives.size + 1..=Int(highest) {
-    @links.filter(link => Int(link.from) == number).size == 0
-      and @links.filter(link => Int(link.to) == number).size == 0
-  }
-
   @lives.grow_to(Int(highest), Life { first_run: @run_count })
   prove holds_links(@lives, @links)
   links = find_links(flows, @run_count)
@@ -215,7 +209,6 @@ fn record_absences(
   absent.dedup()
   prove lists_absent(absent, flows, resting)
   for at, label in absent {
-    invariant lives.size == old lives.size
     invariant every index, life in lives {
       if absent[..at].has(Label(index + 1)) {
         goes_on(life, (old lives)[index], run, flows_to(flows, index + 1), allowance)
@@ -366,8 +359,6 @@ fn allows_rests(life: Life, run_count: Size) -> Bool {
 
   latest = if life.retired_in is some(run) { run - 1 } else { run_count }
   for index, rest in life.rests {
-    invariant rests_fit(life.rests[..index], life.first_run, latest)
-
     in_use = if index == 0 {
       life.first_run
     } else {

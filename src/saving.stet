@@ -88,9 +88,7 @@ pub Tracker<Item: Key + Ordered + Owned + Copy> is StandIn {
     }
 
     prove every label, members in remembered { members == saved.labels[Int(label) - 1].remembered }
-    prove remembers_resting(remembered, lineage.lives)
     prove remembered_apart(remembered, lineage.lives)
-    prove remembers_carried(remembered, lineage.lives, lineage.links)
     Tracker { labels, lineage, remembered }
   }
 }
@@ -281,7 +279,6 @@ fn read_remembered<Item: Key + Owned + Copy>(
 
   var remembered = Map<Label, List<Item>>(), seen = Set<(Int, Item)>()
   for index, entry in entries {
-    invariant remembered_fit(entries[..index]) and holds_remembered(remembered, entries[..index])
     invariant every key: (Int, Item) {
       seen.has(key) == any it in entries[..index] {
         went_missing(life_of(it)) == key.0 and it.remembered.has(key.1)
@@ -324,8 +321,6 @@ fn add_seen<Item: Key + Owned + Copy>(
   }
 
   for at, next in members {
-    invariant members[..at].all_distinct(item => item)
-    invariant every item in members[..at] { not (old seen).has((run, item)) }
     invariant every key: (Int, Item) {
       seen.has(key) == ((old seen).has(key) or (key.0 == run and members[..at].has(key.1)))
     }

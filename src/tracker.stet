@@ -10,7 +10,7 @@ import ./lineage_terms {
   begins_in, carried_from, carried_to, could_follow, could_have_had, could_link, flows_from,
   flows_to, goes_on, has_distinct_routes, has_group, has_no_repeats, holds_links, is_by_run,
   is_made_by, is_resting, links_fit, lists_absent, lists_resting, missed_by, rests_fit, same_spans,
-  span_fits, spans_fit, was_in_use, went_missing,
+  spans_fit, was_in_use, went_missing,
 }
 import ./options { Options }
 import ./report { Report, make_report }

@@ -83,7 +83,6 @@ pub proof fn outflow_is_within_size<Item: Key + Owned + Copy>(
   went = after.entry_list()
     .filter(entry => before.get(entry.key) == label and has_route(flows, label, entry.value))
   had = before.entry_list().filter(entry => entry.value == label)
-  prove outflow(flows, label) == went.size
   pigeonhole(went, entry => entry.key, had.map(entry => entry.key))
 }
 

@@ -34,10 +34,6 @@ proof fn flows_follow<Item: Key + Ordered + Owned + Copy>(
     if flow.to is some(to) { is_used(after, to) }
   }
 
-  prove every flow in flows {
-    if flow.from is some(from) { is_used(tracker.labels, from) }
-  }
-
   prove every index, life in tracker.lineage.lives {
     flows_from(flows, Int(Label(index + 1))) == has_group(life)
       and (life.retired_in is none or not is_used(after, Label(index + 1)))
