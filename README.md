@@ -33,9 +33,12 @@ fn main() {
 ```
 
 Save the tracker before you publish its labels, and let only one job use it at a time. If a night's
-input looks wrong, don't save: an empty one retires every label for good. Don't lose the file either,
-since this job takes a missing one for the first night, and gives out labels from 1 again.
-demo/main.stet follows some segments over four nights.
+input looks wrong, don't save: with no allowance, an empty one retires every label for good. Don't lose
+the file either, since this job takes a missing one for the first night, and gives out labels from 1
+again. demo/main.stet follows some segments over four nights.
+
+If your groups flicker, as when two merge for a night and part again, pass `Options { allowance: 2 }`.
+A label may then miss up to two runs in a row, and still return to its group.
 
 ## The calls
 
@@ -47,9 +50,10 @@ Items can be any keys that have an order, such as texts or numbers, and group na
 | `tracker.advance(today, options)` | Compares `today` with the last run, records it, and returns a Report. |
 | `regroup.compare(yesterday, today, options)` | Compares two groupings with no history. It returns `old_labels` and a `report`. |
 | `tracker.labels` | Each item's label as of the last run. `Int(label)` is its number. |
-| `tracker.lineage.life(label)` | The label's first run, the run that retired it, and its links to parents and children. |
+| `tracker.lineage.life(label)` | The label's first run, its `rests`, the run that retired it, and its links to parents and children. A rest has the run that the label went `missing_in`, and the one that it `returned_in`, if any. |
+| `tracker.lineage.status(label)` | Whether the label is `in_use`, `resting` or `retired`. |
 | `tracker.lineage.ancestors(label)`, `descendants(label, as_of_run)` | The labels that it comes from or went into, through any number of runs. |
-| `tracker.lineage.successors(label, as_of_run)` | The current labels that an old group ended up in. |
+| `tracker.lineage.successors(label, as_of_run)` | The labels in use that an old group ended up in. |
 
 | A Report's | Holds |
 |-|-|
@@ -59,26 +63,38 @@ Items can be any keys that have an order, such as texts or numbers, and group na
 | `moved` | The items that switched sides |
 | `carried` | The items whose label only changed because their group split, merged or was replaced |
 | `joined`, `left` | The items that are in just one of the two runs |
-| `is_unchanged()` | Whether the groups are the same, apart from their names |
+| `began_resting`, `returned`, `retired` | The labels whose status changed, in order. One that's retired at once is only in the last |
+| `is_unchanged()` | Whether the groups are the same, apart from their names, even if a rest ran out |
 
 `options` and `as_of_run` can be left out. Only the runs after `as_of_run` are followed, so pass one
-in which the group still had its label. A tracker can be saved as JSON or as bytes.
+in which the group still had its label. A label is followed through its rests. A tracker can be saved
+as JSON or as bytes.
 
 ## How it decides
 
 **Labels.** A new group qualifies for an old label if the members that they share are at least half
 of the old group (`old_share`), and at least half of the new one (`new_share`). The largest overlap
 goes first. A tie goes to the pair with the fewest other members, then to the older label, and then
-to the group whose least item is smaller. A group that inherits no label gets one that has never been
-used. To let a group keep its label however much it grows, pass
+to the group whose least item is smaller. A group that inherits no label may take a resting one, and
+otherwise gets one that has never been used. To let a group keep its label however much it grows, pass
 `Options { new_share: Share(0, 1) }`.
 
+**Rests.** A label that no group inherits rests, and remembers the members that it last had. It's
+retired, and they're forgotten, in the first run by which it has missed more runs than the
+`allowance`, counting that one. The default is 0, which retires it at once. After the last run's labels
+have been passed on, the groups that are left compete in the same way for the resting labels that have
+so far missed no more runs than the allowance. All of a label's remembered members count toward its
+shares. Each run goes by its own allowance and shares. A negative allowance panics, so check one from
+outside with `Allowance.of(n)`.
+
 **Links.** An old group and a new one that share an item are linked if any of these is true, where
-"half" is `link_share`, and items that joined or left aren't counted as members:
+"half" is `link_share`, and items that joined or left aren't counted as members. A label has
+*ended* if it lost its group in this run, whether it rests or is retired, and one that returns counts
+as *new*. Remembered members are in no flow.
 - The label passed from one to the other.
-- The old label retired, and the new group took at least half of its members.
+- The old label ended, and the new group took at least half of its members.
 - The new group has a new label, and at least half of its members came from the old group.
-- The one retired and the other is new, and they have both of the shares that a label needs.
+- The one ended and the other is new, and they have both of the shares that a label needs.
 
 **Events.** An old group with several links *split*, and a new one with several *merged*. With no
 links, an old group *dissolved* and a new one *appeared*. If two groups are linked only to each other,
@@ -87,14 +103,27 @@ was *carried* if it went along a link, and otherwise it *moved*.
 
 **Saved trackers.** A file is refused unless all of these are true:
 - Its labels count up from 1, none is missing, and none has a later first run than a higher one.
-- Just the retired labels have no members, and no item is given twice.
+- Just the labels in use have members, and no item is a member twice.
 - It has at most 2^48 runs. Each label began in one of them, and was retired, if at all, in a later
   one.
-- Each link has some items, goes from a label of the run before to one of its own run, and retires
-  the first or starts the second. The links are in the order of their runs, and none is given twice.
-- The last run's links carry no more items to a label than it has members.
+- A label's first rest begins after its first run, and each other one after it returned from the one
+  before. A return is later than its rest's beginning. Both are in the file's runs, and before any
+  retirement. A label is resting if it isn't retired, and its last rest has no return.
+- Just the resting labels have remembered members. No item is remembered twice by one label, or by two
+  that went missing in the same run.
+- Each link has some items, and goes from a label that was in use in the run before to one that was in
+  use in its own run. The first ends in that run, or the second begins or returns in it. The links are
+  in the order of their runs, and none is given twice.
+- The last run's links carry no more items to a label than it has members. A resting label remembers
+  at least as many as were carried to it in its last run in use, and as were carried from it in the
+  next.
 
 Other damage isn't noticed, such as a lost member or link, or a wrong size on an earlier run's link.
+Nor are one label's rests compared with another's retirement, since the allowances aren't saved.
+
+Files from before there were rests still load, with their retired labels still retired. When you
+upgrade, `stet check` asks you to vouch for that, with a `stet accept` command that ends in
+`Tracker:same`.
 
 ## What's proved
 
@@ -106,10 +135,15 @@ The proofs are for text items and numbered groups, and for all options. They're 
   unchanged, no item is listed, and the only events are continuations. It never says that it's
   unchanged otherwise.
 - Every group gets a label, and no two get the same one.
-- An old label only passes to a group that has both required shares. A group that has them only gets
-  a new label if another group took the old one.
-- Once no item has a label, that label never comes back, even if the tracker is saved and loaded
-  between runs.
+- A label of the last run only passes to a group that has both required shares. A group that has them
+  only gets a new or a resting label if another group took that one.
+- A resting label remembers just the members that it last had. It only returns to a group that has
+  both shares with them, and never after it has missed more runs in a row than that run's allowance. A
+  group that it may return to only gets a new label if another group took that one.
+- A retired label never comes back, whatever allowances follow, even if the tracker is saved and
+  loaded between runs.
+- In a run whose allowance is 0, no label returns or is left resting.
+- When labels are chosen, every label that's in use or may return is below the first unused one.
 
 **Reports**
 - Every item of either run belongs to exactly one flow, and each flow's size is right.
@@ -121,35 +155,42 @@ The proofs are for text items and numbered groups, and for all options. They're 
   which are in both runs. So nobody moves because a group just splits, or whole groups merge,
   whoever joins or leaves.
 - An item that goes between two groups that both keep their labels is always listed as moved.
+- `began_resting`, `returned` and `retired` each have just the labels that belong there, once each and
+  in order.
 
 **The lineage**
-- A label is marked as retired exactly when no item has it.
-- A run adds its new labels, its retirements and a link for each carried flow, and nothing is lost.
-  A label's parents and children are just the links to it and from it.
+- A label is in use exactly when some item has it. Any other is resting if it remembers some members,
+  and retired if it doesn't.
+- A run adds its new labels, a link for each carried flow, and just the rests, returns and retirements
+  that "Rests" calls for. Nothing is lost, and no first run changes. A label's parents and children are
+  just the links to it and from it.
 
 **Input and saving**
 - A grouping has just the rows or lists that it was given, and is refused only if an item is in two
   groups.
-- A saved tracker always loads (up to 2^48 runs), with the same labels, first runs, retirements and
-  links. Any other file of that layout loads just if it keeps the rules under "Saved trackers".
+- A saved tracker always loads (up to 2^48 runs), with the same labels, first runs, rests,
+  remembered members, retirements and links. Any other file of that layout loads just if it keeps the
+  rules under "Saved trackers".
   These two are proved of `Saved`, the record that a tracker is written as. Converting to and from it
   never panics.
 
 **Only tested,** mostly against a plain model:
 - Which group wins a contested label, which new label a group gets, and the default shares.
 - That the order of the rows and the groups' names make no difference.
+- That a run has the same moves and events with its returns as it would with new labels in their place.
 - That an item that moved would also have moved if nobody had joined or left. That has one
   exception: those items can hand a label to another group (see rule 6 in NOTES.md).
 - The order of the flows, the events, and a label's links.
 - `ancestors`, `descendants`, `successors` and `compare`.
-- That JSON and bytes write and read a tracker as that record.
+- That JSON and bytes write and read a tracker as that record, and that older files load.
 - Other types of items and groups. A program that imports the package needn't prove any of its claims.
 
 The other indexes and sums are checked at run time, and the proofs cover the calls that return.
 
 ## Size
 
-Everything is held in memory. A run of a million text items took 1 to 5 seconds and under 500 MB,
-with the most for many small groups that all changed, and ten million took 12 to 67 seconds and
-under 5 GB (bench/main.stet). The lineage keeps every label and link, so it grows with the amount of
-change.
+Everything is held in memory. A run of a million text items took 1 to 5 seconds and under 550 MB,
+with the most for many small groups that all changed, and ten million took 11 to 51 seconds and
+under 5 GB (bench/main.stet). The lineage keeps every label, rest and link, so it grows with the amount
+of change. Each resting label also keeps its members, and a run looks each of those up once. A run in
+which 200,000 labels return to a million items takes about as long as any other (test/million.stet).
