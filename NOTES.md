@@ -1,7 +1,20 @@
 # Notes
 
 ## Open questions about the spec
-None.
+**Should the least link size outrank rule 6?** Its ticket unlinks every pair of groups that share too
+few items, which lists those items as moved. Rule 6 forbids that for items that didn't change sides.
+The ticket doesn't name the rule, so the rule is kept, and two kinds of link stay however small they
+are. A letter is an item, a word is a group, and the least link size here is 3.
+- The shared items are all of the old group, or all of the new one, not counting items that left or
+  joined. That's a plain merge or split. So `abcd / abc d` and `abcd / abc dxyz` are still splits, and
+  d is carried. **One old customer among 1,000 newcomers still makes a split,** though two from
+  different segments don't.
+- The old label ended and the other is new, but the two groups have the shares that a label needs,
+  not counting items that left or joined. In `abc defg / abgxyz cdef`, a and b would have kept their
+  label but for x, y and z, so they're still carried. Each pair is judged by itself, so this holds even
+  if a rival would have won that label, which takes a tie or a share below a half.
+
+If those items should be listed as moved, rule 6 needs an exception for them.
 
 ## Rules that must always hold
 1. If my groups only got new numbers, I'm told that nothing changed, and every label stays put.
@@ -19,6 +32,8 @@ None.
 9. A return only changes which label a group gets in place of a new one. It never makes or hides a
    move, split or merge in that run.
 10. If my allowance is always 0, no label rests, and every answer is as it was before there were rests.
+11. The least link size never changes which label a group gets, or how many items a flow has.
+12. If my least link size is always 1, every answer is as it was before there was one.
 
 ## Other rules
 A letter is an item, and a word is a group.
@@ -30,7 +45,14 @@ A letter is an item, and a word is a group.
   c and d have moved, but to `abxyz cdefghij` they're carried by a split and a merge.
 - A group that simply becomes another, but shares too little to keep its label, is `replaced`.
 - One item that leaves its group to be alone is a split, and a lone item that joins a group is a merge.
-  It's carried and not moved, even if newcomers join it, or its old companions all left.
+  It's carried and not moved, even if newcomers join it, or its old companions all left, and whatever
+  the least link size.
+- The least link size is 1 by default, and never less. Each run goes by its own, and the links of
+  earlier runs stay as they were recorded.
+- Two groups with different labels aren't linked if they share fewer items than the least link size,
+  and those items have moved, except in the two cases at the top. Exactly that many is enough. Each
+  pair is judged by itself, and the option never adds a link.
+- A label that passes from the last run links its two groups, however small they are.
 - The allowance is how many runs in a row a label may miss and still return. It's 0 by default, and
   never negative. Each run goes by its own allowance and shares.
 - A label that no group inherits rests, and remembers the members that it last had. It's retired, and
