@@ -1,59 +1,9 @@
 // Stories in which labels rest. A letter is an item, a word is a group, and "/" parts the runs.
-import bytes
-import json
-import regroup { Grouping, Label, Lineage, Options, Report, Rest, Share, Tracker }
-
-// The report of each run, and the lineage after the last.
-type Story { reports: List<Report<Text, Text>>, lineage: Lineage }
-
-type Keeping = in_memory | as_json | as_bytes
-
-// Each run has its own options. The story has to be the same however the tracker is kept.
-fn play_with(sketch: Str, options: [Options]) -> Story {
-  story = play_keeping(sketch, options, :in_memory)
-  for keeping in [Keeping.as_json, :as_bytes] {
-    other = play_keeping(sketch, options, keeping)
-    expect other.reports == story.reports and other.lineage.lives == story.lineage.lives
-  }
-
-  story
-}
-
-// Each group is named by its word.
-fn play_keeping(sketch: Str, options: [Options], keeping: Keeping) -> Story {
-  var tracker = Tracker<Text>.new(), reports = List<Report<Text, Text>>()
-  for index, night in sketch.split('/').list() {
-    var today = Grouping<Text, Text>.new()
-    for word in night.words() {
-      for item in word.chars { today.add("{item}", word) }
-    }
-
-    reports.push(tracker.advance(today, options[index]))
-    match keeping {
-      :in_memory => {}
-      :as_json => tracker = json.decode_saved<Tracker<Text>>(json.encode(tracker))
-      :as_bytes => tracker =
-        bytes.try_decode<Tracker<Text>>(bytes.encode(tracker)) else panic("it was just written")
-    }
-  }
-
-  Story { reports, lineage: tracker.lineage }
-}
+import regroup { Label, Options, Rest, Share }
+import ./stories { Story, play_with }
 
 fn play(sketch: Str, allowance: Int) -> Story {
   play_with(sketch, List.filled(sketch.count("/") + 1, Options { allowance }))
-}
-
-fn Story.run(self, number: Int) -> read Report<Text, Text> { @reports[number - 1] }
-
-// The labels of these groups in the last run.
-fn Story.labels(self, words: Str) -> List<Int> {
-  words.words().map(word => Int(@run(@reports.size).labels[word]))
-}
-
-fn Story.turnover(self, number: Int) -> Text {
-  report = @run(number)
-  "resting {report.began_resting}, returned {report.returned}, retired {report.retired}"
 }
 
 test "two groups merge for a night and part again" {
