@@ -20,6 +20,7 @@ pub type Grouping<Item, Group> = grouping.Grouping<Item, Group>
 pub type InTwoGroups<Item, Group> = grouping.InTwoGroups<Item, Group>
 pub type Options = options.Options
 pub type Allowance = options.Allowance
+pub type LinkSize = options.LinkSize
 pub type Share = options.Share
 pub type InvalidShare = options.InvalidShare
 

@@ -145,14 +145,21 @@ fn Census.is_link(self, from: Label, to: Label, options: Options) -> Bool {
   size = @routes[(from, to)]
   remaining = @old_sizes[from] - (@routes.get((from, none)) else 0)
   returning = @new_sizes[to] - (@routes.get((none, to)) else 0)
-  if ends and options.link_share.is_met(size, remaining) { return true }
-  if starts and options.link_share.is_met(size, returning) { return true }
 
   // But for those items, the one group would have qualified for the other's label.
-  ends
-    and starts
-    and options.old_share.is_met(size, remaining)
-    and options.new_share.is_met(size, returning)
+  if ends
+      and starts
+      and options.old_share.is_met(size, remaining)
+      and options.new_share.is_met(size, returning) {
+    return true
+  }
+
+  // Strays left some of their old group for some of another. Items that are the whole of either
+  // group didn't switch sides, however few they are (rule 6 in NOTES.md).
+  if size < options.least_link_size and size < remaining and size < returning { return false }
+
+  (ends and options.link_share.is_met(size, remaining))
+    or (starts and options.link_share.is_met(size, returning))
 }
 
 // The two labels that this flow links, if its items went as a group.

@@ -37,6 +37,9 @@ const half = Share { part: 1, whole: 2 }
 // A number of runs. `Allowance.of(n)` returns none for a negative one.
 pub type Allowance = Int where it >= 0
 
+// A number of items. `LinkSize.of(n)` returns none for one below 1.
+pub type LinkSize = Int where it >= 1
+
 pub data Options {
   // A label only passes to a group that has at least this share of the old group's members,
   old_share: Share = half,
@@ -48,4 +51,7 @@ pub data Options {
   link_share: Share = half,
   // How many runs in a row a label may miss and still return.
   allowance: Allowance = 0,
+  // Groups with different labels aren't linked by fewer items than this, so a few strays have just
+  // moved. Items that didn't switch sides, as in a plain split or merge, keep their link.
+  least_link_size: LinkSize = 1,
 }

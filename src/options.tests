@@ -25,6 +25,12 @@ test "the allowance is 0 by default, and never negative" {
   expect Allowance.of(-1) is none and Allowance.of(Int.max_value()) is not none
 }
 
+test "the least link size is 1 by default, and never less" {
+  expect Options {}.least_link_size == 1
+  expect LinkSize.of(each(0, -1, Int.min_value())) is none
+  expect LinkSize.of(1) is not none and LinkSize.of(Int.max_value()) is not none
+}
+
 // The model and the claims take the shares from the options, so neither would notice a wrong
 // default.
 test "each share is a half by default" {

@@ -7,9 +7,9 @@ import ./histories {
 import ./model { History, Step, Turnover }
 
 test "it agrees with the model on every pair of groupings of four items" {
-  nights = all_nights(4)
+  (nights, options) = (all_nights(4), Options { least_link_size: each(1, 2) })
   for first in nights {
-    for second in nights { check_history([(first, Options {}), (second, Options {})]) }
+    for second in nights { check_history([(first, options), (second, options)]) }
   }
 }
 

@@ -64,11 +64,13 @@ fn random_place(edit rng: random.Rng) -> Int? {
 
 pub fn random_options(edit rng: random.Rng) -> Options {
   allowance = if rng.below(3) == 0 { 0 } else { 1 + rng.below(4) }
-  if rng.below(2) == 0 { return Options { allowance } }
+  least_link_size = if rng.below(2) == 0 { 1 } else { 2 + rng.below(4) }
+  if rng.below(2) == 0 { return Options { allowance, least_link_size } }
   Options {
     old_share: Share(rng.below(7), 6),
     new_share: Share(rng.below(7), 6),
     link_share: Share(rng.below(7), 6),
     allowance,
+    least_link_size,
   }
 }

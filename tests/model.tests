@@ -84,11 +84,16 @@ fn Step.is_linked(self, from: Group, to: Group) -> Bool {
     (shared(from.members, everyone(@after)), shared(to.members, everyone(@before)))
   would_inherit =
     reaches(@options.old_share, both, remaining) and reaches(@options.new_share, both, returning)
-  both > 0
-    and (from.label == to.label
-      or (ends and reaches(@options.link_share, both, remaining))
-      or (starts and reaches(@options.link_share, both, returning))
-      or (ends and starts and would_inherit))
+  has_shares = (ends and reaches(@options.link_share, both, remaining))
+    or (starts and reaches(@options.link_share, both, returning))
+    or (ends and starts and would_inherit)
+
+  // The least link size gives way to rule 6 in NOTES.md.
+  switched_sides = @before.any(it => it.label != from.label and shared(it.members, to.members) > 0)
+    and @after.any(it => it.label != to.label and shared(it.members, from.members) > 0)
+    and not (ends and starts and would_inherit)
+  are_strays = switched_sides and both < @options.least_link_size
+  both > 0 and (from.label == to.label or (has_shares and not are_strays))
 }
 
 fn Step.children(self, from: Group) -> List<Group> { @after.filter(to => @is_linked(from, to)) }

@@ -1,0 +1,105 @@
+// Stories with a least link size. A letter is an item, a word is a group, and "/" parts the runs.
+import regroup { Grouping, Label, Move, Options }
+import ./stories { Story, play_with }
+
+fn play(sketch: Str, least_link_size: Int, allowance: Int = 0) -> Story {
+  play_with(sketch, List.filled(sketch.count("/") + 1, Options { allowance, least_link_size }))
+}
+
+// Writes each move as in "d 1>3".
+fn listed(moves: [Move<Text>]) -> Text {
+  moves.map(move => "{move.item} {move.from}>{move.to}").join(", ")
+}
+
+fn Story.changes(self, number: Int) -> Text {
+  "moved [{listed(@run(number).moved)}], carried [{listed(@run(number).carried)}]"
+}
+
+test "two strays in a group of newcomers have moved, and the group appeared" {
+  story = play("abcd efgh / abc efg dhxyz", 2)
+  expect "{story.run(2).events}" == "[1 continued, 2 continued, 3 appeared]"
+  expect story.changes(2) == "moved [d 1>3, h 2>3], carried []"
+  expect story.run(2).joined.map(member => member.item) == ["x", "y", "z"]
+  expect story.lineage.ancestors(Label(3)).is_empty()
+}
+
+test "with a least link size of 1, they make two splits and a merge" {
+  story = play("abcd efgh / abc efg dhxyz", 1)
+  expect "{story.run(2).events}" == "[1 split into 1, 3, 2 split into 2, 3, 1, 2 merged into 3]"
+  expect story.changes(2) == "moved [], carried [d 1>3, h 2>3]"
+}
+
+test "a group whose last members stray into others has dissolved" {
+  story = play("abcd efg hij / aefg bhij", 2)
+  expect "{story.run(2).events}" == "[1 dissolved, 2 continued, 3 continued]"
+  expect story.changes(2) == "moved [a 1>2, b 1>3], carried []"
+  expect story.run(2).left.map(member => member.item) == ["c", "d"]
+  expect story.run(2).retired == [Label(1)] and story.lineage.status(Label(1)) == :retired
+  expect story.lineage.successors(Label(1), as_of_run: 1).is_empty()
+}
+
+test "exactly the least link size is enough" {
+  enough = play("abcdef ghijkl / abcd ghij efkl", 2)
+  expect "{enough.run(2).events}" == "[1 split into 1, 3, 2 split into 2, 3, 1, 2 merged into 3]"
+  expect enough.changes(2) == "moved [], carried [e 1>3, f 1>3, k 2>3, l 2>3]"
+
+  too_few = play("abcdef ghijkl / abcd ghij efkl", 3)
+  expect "{too_few.run(2).events}" == "[1 continued, 2 continued, 3 appeared]"
+  expect too_few.changes(2) == "moved [e 1>3, f 1>3, k 2>3, l 2>3], carried []"
+}
+
+test "each pair of groups is judged by itself" {
+  story = play("abcdef gh ijkl / abcd efg hijkl", 2)
+  expect story.labels("efg") == [4]
+  expect "{story.run(2).events}" == "[1 split into 1, 4, 2 dissolved, 3 continued]"
+  expect story.changes(2) == "moved [g 2>4, h 2>3], carried [e 1>4, f 1>4]"
+  expect story.lineage.ancestors(Label(4)) == [Label(1)]
+}
+
+test "a label that passes links its groups, however small they are" {
+  story = play("ab c / c ab", each(100, Int.max_value()))
+  expect story.run(2).is_unchanged() and "{story.run(2).events}" == "[1 continued, 2 continued]"
+}
+
+test "a label that returns counts as new" {
+  story = play("abcd efgh xyz / abcd efgh / abc efg dhxyz", 2, allowance: 1)
+  expect story.labels("dhxyz") == [3] and story.run(3).returned == [Label(3)]
+  expect "{story.run(3).events}" == "[1 continued, 2 continued, 3 appeared]"
+  expect story.changes(3) == "moved [d 1>3, h 2>3], carried []"
+}
+
+test "the links of earlier runs stay as they were recorded" {
+  options = [1, 1, 100].map(least_link_size => Options { least_link_size })
+  story = play_with("abcd efgh / abc efg dhxyz / abc efg dhxyz", options)
+  expect story.run(3).is_unchanged()
+  expect story.lineage.ancestors(Label(3)) == [Label(1), Label(2)]
+}
+
+test "compare finds two strays among thousands" {
+  yesterday = List.filled_by(3000, item => (item, item / 1000))
+  today = List.filled_by(4000, item => (item, if item is 0 | 1000 { 3 } else { item / 1000 }))
+  options = Options { least_link_size: 2 }
+  report = regroup.compare(Grouping.of_rows(yesterday), Grouping.of_rows(today), options).report
+  expect "{report.events}" == "[1 continued, 2 continued, 3 continued, 4 appeared]"
+  expect report.moved.map(move => move.item) == [0, 1000] and report.carried.is_empty()
+}
+
+// In the rest, rule 6 in NOTES.md outranks the least link size.
+test "nobody moves in a plain split, however small" {
+  story = play(each("abcd / abc d", "abcd / abc dxyz"), 3)
+  expect "{story.run(2).events}" == "[1 split into 1, 2]"
+  expect story.changes(2) == "moved [], carried [d 1>2]"
+}
+
+test "nobody moves in a plain merge, however small" {
+  story = play(each("abc d / abcd", "abc dxyz / abcd"), 3)
+  expect "{story.run(2).events}" == "[1, 2 merged into 1]"
+  expect story.changes(2) == "moved [], carried [d 2>1]"
+}
+
+test "nobody moves because others cost their group its label" {
+  expect "{play("abc / axy", 3).run(2).events}" == "[1 was replaced by 2]"
+  expect play("abc defg / abg cdef", 3).changes(2) == "moved [c 1>2, g 2>1], carried []"
+  expect play(each("abc defg / abgxyz cdef", "abcxyz defg / abg cdef"), 3).changes(2)
+    == "moved [c 1>2, g 2>3], carried [a 1>3, b 1>3]"
+}
