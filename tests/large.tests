@@ -25,6 +25,14 @@ test "every pair shifts along by one, so that every overlap ties" {
   expect report.flows.size == count and report.flows.all(flow => flow.size == 1)
 }
 
+test "two groups scatter into pairs of strays" {
+  var tracker = Tracker<Int>.new()
+  _ = tracker.advance(grouped_by(item => item % 2))
+  report = tracker.advance(grouped_by(item => item / 2), Options { least_link_size: 2 })
+  expect report.moved.size == count and report.events.size == 2 + count / 2
+  expect report.events.all(event => event is :dissolved(_) | :appeared(_))
+}
+
 // One large group, apart from the items in low..high, which are each alone.
 fn alone_between(low: Int, high: Int) -> Grouping<Int, Int> {
   Grouping.of_rows(

@@ -1,6 +1,6 @@
 // The rules in NOTES.md, as a user would check them, with no model of how labels are chosen.
 import random
-import regroup { Event, Grouping, Label, Move, Options, Report, Tracker }
+import regroup { Event, Flow, Grouping, Label, Move, Options, Report, Tracker }
 import ./histories { Night, flickering_nights, grouping, random_nights, random_options, rows }
 
 // The same groups, under other names and in another order.
@@ -189,5 +189,25 @@ test "a return only changes which label a group gets in place of a new one" (see
     expect report.carried == plain.carried.map(move => Move { ..move, to: names[move.to] })
     expect report.events.size == plain.events.size
     expect plain.events.all(event => report.events.has(renamed(event, names)))
+  }
+}
+
+test "the least link size changes no label or flow's size, and only takes small links away" (
+  seed: u32,
+) {
+  var rng = random.new(seed), tracker = Tracker<Int>.new(), plain_tracker = Tracker<Int>.new()
+  for night in random_nights(edit rng) + flickering_nights(edit rng) {
+    options = Options { ..random_options(edit rng), least_link_size: 2 + rng.below(4) }
+    plain = plain_tracker.advance(grouping(night), Options { ..options, least_link_size: 1 })
+    report = tracker.advance(grouping(night), options)
+
+    expect report.labels == plain.labels and report.flows.size == plain.flows.size
+    expect report.began_resting == plain.began_resting and report.retired == plain.retired
+    for index, flow in plain.flows {
+      if report.flows[index] != flow {
+        expect flow.kind == :carried and flow.size < options.least_link_size
+        expect report.flows[index] == Flow { ..flow, kind: :moved }
+      }
+    }
   }
 }
