@@ -319,6 +319,86 @@ proof fn split_is_linked(
     or go_as_a_group(before, after, before[item], after[item], options)
 }
 
+// The harm that the least link size is there to stop, with no word of shares. Say that fewer items
+// than that leave some of their old group for some of another, and either group carries on. Then
+// they've moved, and the lineage has no new link between the two.
+pub fn advance_straying(
+  edit tracker: Tracker<Text>,
+  today: Grouping<Text, Int>,
+  options: Options,
+) -> Report<Text, Int> {
+  spec before = old tracker.labels
+  claim every item, to in tracker.labels {
+    if is_stray(before, tracker.labels, item, options.least_link_size) {
+      (any move in result.moved { move.item == item }) and every link in tracker.lineage.links {
+        (old tracker).lineage.links.has(link) or link.from != before[item] or link.to != to
+      }
+    }
+  }
+
+  report = tracker.advance(today, options)
+  prove every item, to in tracker.labels {
+    if is_stray(before, tracker.labels, item, options.least_link_size) {
+      not go_as_a_group(before, tracker.labels, before[item], to, options)
+    }
+  } by {
+    stray_is_not_linked(before, tracker.labels, options, item)
+  }
+
+  report
+}
+
+spec fn is_stray(
+  before: Map<Text, Label>,
+  after: Map<Text, Label>,
+  item: Text,
+  least: Int,
+) -> Bool {
+  from = before.get(item) else return false
+  to = after.get(item) else return false
+  from != to
+    and items_between(before, after, from, to) < least
+    and has_other_company(before, after, item)
+    and has_other_company(after, before, item)
+    and (is_used(after, from) or is_used(before, to))
+}
+
+proof fn stray_is_not_linked(
+  before: Map<Text, Label>,
+  after: Map<Text, Label>,
+  options: Options,
+  item: Text,
+) {
+  require is_stray(before, after, item, options.least_link_size)
+  claim not go_as_a_group(before, after, before[item], after[item], options)
+
+  (from, to) = (before[item], after[item])
+  remaining =
+    before.entry_list().filter(entry => entry.value == from and after.get(entry.key) == to)
+  together = after.entry_list().filter(entry => entry.value == to and before.get(entry.key) == from)
+  pigeonhole(together, entry => entry.key, remaining.map(entry => entry.key))
+  prove items_between(before, after, from, to) < size_in_both(before, after, from)
+  prove items_between(before, after, from, to) < size_in_both(after, before, to)
+}
+
+// Given the labels, the least link size never adds a link, nor takes away one that's as large as
+// it.
+pub proof fn only_small_links_go(
+  before: Map<Text, Label>,
+  after: Map<Text, Label>,
+  from: Label,
+  to: Label,
+  options: Options,
+) {
+  spec is_linked = go_as_a_group(before, after, from, to, options)
+  spec was_linked =
+    go_as_a_group(before, after, from, to, Options { ..options, least_link_size: 1 })
+  claim if is_linked { was_linked }
+  claim if was_linked and items_between(before, after, from, to) >= options.least_link_size {
+    is_linked
+  }
+}
+
 // In any tracker, a label is current exactly when some item has it.
 pub proof fn current_means_used(tracker: Tracker<Text>, label: Label) {
   claim tracker.lineage.is_current(label) == is_used(tracker.labels, label)

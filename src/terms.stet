@@ -142,8 +142,9 @@ pub spec fn go_as_a_group<Item: Key + Owned + Copy>(
   count = items_between(before, after, from, to)
   (is_ended, is_new) = (not is_used(after, from), not is_used(before, to))
   (old_size, new_size) = (size_in_both(before, after, from), size_in_both(after, before, to))
-  (is_ended and reaches(options.link_share, count, old_size))
-    or (is_new and reaches(options.link_share, count, new_size))
+  is_enough = count >= options.least_link_size or count >= old_size or count >= new_size
+  (is_enough and is_ended and reaches(options.link_share, count, old_size))
+    or (is_enough and is_new and reaches(options.link_share, count, new_size))
     or (is_ended
       and is_new
       and reaches(options.old_share, count, old_size)
