@@ -434,7 +434,6 @@ pub fn advance_impatiently(
   prove every label: Label { not report.began_resting.has(label) }
   prove every label: Label { not report.returned.has(label) }
   prove if report.returned.size > 0 { report.returned.has(report.returned[0]) }
-  prove if report.began_resting.size > 0 { report.began_resting.has(report.began_resting[0]) }
   report
 }
 

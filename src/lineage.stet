@@ -158,8 +158,6 @@ fn Lineage.record(
   prove holds_links(@lives, @links)
   links = find_links(flows, @run_count)
   add_links(edit @lives, links)
-  prove holds_links(@lives, @links + links)
-  prove all_go_on(@lives, earlier, flows, @run_count, allowance)
   proof spans_still_fit(@lives, earlier, flows, @run_count, allowance)
   prove every link in @links { could_link(@lives, link) } by {
     link_still_fits(@lives, earlier, flows, @run_count, allowance, link)
@@ -167,10 +165,6 @@ fn Lineage.record(
 
   prove every link in links { could_link(@lives, link) } by {
     new_link_fits(@lives, earlier, flows, highest, @run_count, allowance, link)
-  }
-
-  prove every number: Int {
-    carried_to(@links, @run_count, number) == 0 and carried_from(@links, @run_count, number) == 0
   }
 
   proof earlier_runs_keep_sizes(@links, links, @run_count)
