@@ -40,6 +40,10 @@ again. demo/main.stet follows some segments over four nights.
 If your groups flicker, as when two merge for a night and part again, pass `Options { allowance: 2 }`.
 A label may then miss up to two runs in a row, and still return to its group.
 
+If a few strays make splits and merges, as when a segment of newcomers takes one customer from each of
+two others, pass `Options { least_link_size: 10 }`. Fewer than ten items that switch sides together
+have then just moved. A plain split or merge is still reported, however small it is.
+
 ## The calls
 
 Items can be any keys that have an order, such as texts or numbers, and group names can be any keys.
@@ -95,6 +99,14 @@ as *new*. Remembered members are in no flow.
 - The old label ended, and the new group took at least half of its members.
 - The new group has a new label, and at least half of its members came from the old group.
 - The one ended and the other is new, and they have both of the shares that a label needs.
+
+**Strays.** The second and third kinds of link also need the groups to share at least
+`least_link_size` items, unless those items are all the members of either group. Items that joined or
+left aren't counted here either, so one old customer in a group of newcomers is still a split. The first
+and fourth kinds hold at any size. That way nobody is said to have moved who didn't switch sides (see
+the question in NOTES.md). The default is 1, which takes no link away. Each run goes by its own, and
+earlier links stay as they were recorded. A number below 1 panics, so check one from outside with
+`LinkSize.of(n)`.
 
 **Events.** An old group with several links *split*, and a new one with several *merged*. With no
 links, an old group *dissolved* and a new one *appeared*. If two groups are linked only to each other,
@@ -155,6 +167,9 @@ The proofs are for text items and numbered groups, and for all options. They're 
   which are in both runs. So nobody moves because a group just splits, or whole groups merge,
   whoever joins or leaves.
 - An item that goes between two groups that both keep their labels is always listed as moved.
+- So are fewer items than the least link size that leave some of their old group for some of another,
+  if either group keeps its label. The lineage then gains no link between the two.
+- Given the labels, the least link size never adds a link, and only takes away ones smaller than it.
 - `began_resting`, `returned` and `retired` each have just the labels that belong there, once each and
   in order.
 
@@ -175,7 +190,8 @@ The proofs are for text items and numbered groups, and for all options. They're 
   never panics.
 
 **Only tested,** mostly against a plain model:
-- Which group wins a contested label, which new label a group gets, and the default shares.
+- Which group wins a contested label, which new label a group gets, and the default options.
+- That the least link size never changes which label a group gets, and so no flow's size.
 - That the order of the rows and the groups' names make no difference.
 - That a run has the same moves and events with its returns as it would with new labels in their place.
 - That an item that moved would also have moved if nobody had joined or left. That has one
