@@ -42,7 +42,8 @@ A label may then miss up to two runs in a row, and still return to its group.
 
 If a few strays make splits and merges, as when a segment of newcomers takes one customer from each of
 two others, pass `Options { least_link_size: 10 }`. Fewer than ten items that switch sides together
-have then just moved. A plain split or merge is still reported, however small it is.
+have then usually just moved. But a plain split or merge is still reported, however small it is, and
+so is one old customer in a segment of newcomers. "Strays", below, has the exceptions.
 
 ## The calls
 
@@ -140,12 +141,13 @@ upgrade, `stet check` asks you to vouch for that, with a `stet accept` command t
 ## What's proved
 
 The proofs are for text items and numbered groups, and for all options. They're the claims on
-`Tracker.advance` and on the types, and the laws in proved.stet.
+`Tracker.advance` and on the types, and the laws in proved.stet. They say what a call returns, but not
+that a run never panics: its other indexes and sums are checked as it goes.
 
 **Labels**
 - If the groups were only renumbered, every item keeps its label, the report says that it's
-  unchanged, no item is listed, and the only events are continuations. It never says that it's
-  unchanged otherwise.
+  unchanged, no item is listed, and the only events are continuations. No other run is called
+  unchanged.
 - Every group gets a label, and no two get the same one.
 - A label of the last run only passes to a group that has both required shares. A group that has them
   only gets a new or a resting label if another group took that one.
@@ -153,9 +155,9 @@ The proofs are for text items and numbered groups, and for all options. They're 
   both shares with them, and never after it has missed more runs in a row than that run's allowance. A
   group that it may return to only gets a new label if another group took that one.
 - A retired label never comes back, whatever allowances follow, even if the tracker is saved and
-  loaded between runs.
+  loaded between runs. Load the latest save, though: going back to an older one can bring it back.
 - In a run whose allowance is 0, no label returns or is left resting.
-- When labels are chosen, every label that's in use or may return is below the first unused one.
+- A new label is higher than every label that was given out in an earlier run.
 
 **Reports**
 - Every item of either run belongs to exactly one flow, and each flow's size is right.
@@ -167,9 +169,14 @@ The proofs are for text items and numbered groups, and for all options. They're 
   which are in both runs. So nobody moves because a group just splits, or whole groups merge,
   whoever joins or leaves.
 - An item that goes between two groups that both keep their labels is always listed as moved.
-- So are fewer items than the least link size that leave some of their old group for some of another,
-  if either group keeps its label. The lineage then gains no link between the two.
-- Given the labels, the least link size never adds a link, and only takes away ones smaller than it.
+- Strays are listed as moved, and the lineage gains no link between their two groups, if all of these
+  are true. Otherwise even one item may make a link (see "Strays").
+  - Fewer items than the least link size went from the one group to the other.
+  - The old group and the new one each have some other member that's in both runs. So newcomers, and
+    items that left, don't count.
+  - At least one of the two groups keeps its label.
+- The least link size never adds a link, and only takes away links of fewer items than that. This
+  relies on its changing no label, which is only tested.
 - `began_resting`, `returned` and `retired` each have just the labels that belong there, once each and
   in order.
 
@@ -183,11 +190,11 @@ The proofs are for text items and numbered groups, and for all options. They're 
 **Input and saving**
 - A grouping has just the rows or lists that it was given, and is refused only if an item is in two
   groups.
-- A saved tracker always loads (up to 2^48 runs), with the same labels, first runs, rests,
-  remembered members, retirements and links. Any other file of that layout loads just if it keeps the
-  rules under "Saved trackers".
-  These two are proved of `Saved`, the record that a tracker is written as. Converting to and from it
-  never panics.
+- A tracker is saved by turning it into a plain record, which is then written as JSON or bytes. That
+  record always turns back into a tracker (up to 2^48 runs), with the same labels, first runs, rests,
+  remembered members, retirements and links.
+- A record from any file is accepted if it keeps the rules under "Saved trackers", and refused if it
+  doesn't. Turning a tracker into a record, or a record into a tracker, never panics.
 
 **Only tested,** mostly against a plain model:
 - Which group wins a contested label, which new label a group gets, and the default options.
@@ -198,10 +205,9 @@ The proofs are for text items and numbered groups, and for all options. They're 
   exception: those items can hand a label to another group (see rule 6 in NOTES.md).
 - The order of the flows, the events, and a label's links.
 - `ancestors`, `descendants`, `successors` and `compare`.
-- That JSON and bytes write and read a tracker as that record, and that older files load.
+- That saving and loading as JSON or bytes go through that record, and that older files load. What's
+  proved above about saved trackers relies on this.
 - Other types of items and groups. A program that imports the package needn't prove any of its claims.
-
-The other indexes and sums are checked at run time, and the proofs cover the calls that return.
 
 ## Size
 
