@@ -1,20 +1,7 @@
 # Notes
 
 ## Open questions about the spec
-**Should the least link size outrank rule 6?** Its ticket unlinks every pair of groups that share too
-few items, which lists those items as moved. Rule 6 forbids that for items that didn't change sides.
-The ticket doesn't name the rule, so the rule is kept, and two kinds of link stay however small they
-are. A letter is an item, a word is a group, and the least link size here is 3.
-- The shared items are all of the old group, or all of the new one, not counting items that left or
-  joined. That's a plain merge or split. So `abcd / abc d` and `abcd / abc dxyz` are still splits, and
-  d is carried. **One old customer among 1,000 newcomers still makes a split,** though two from
-  different segments don't.
-- The old label ended and the other is new, but the two groups have the shares that a label needs,
-  not counting items that left or joined. In `abc defg / abgxyz cdef`, a and b would have kept their
-  label but for x, y and z, so they're still carried. Each pair is judged by itself, so this holds even
-  if a rival would have won that label, which takes a tie or a share below a half.
-
-If those items should be listed as moved, rule 6 needs an exception for them.
+None.
 
 ## Rules that must always hold
 1. If my groups only got new numbers, I'm told that nothing changed, and every label stays put.
@@ -25,7 +12,7 @@ If those items should be listed as moved, rule 6 needs an exception for them.
 5. The flows count every item exactly once.
 6. An item is only reported as moved if it changed sides, and not because its group split or merged,
    or because other items joined or left. Those items may decide which group keeps a label, though,
-   and so whether a real change of sides is moved or carried.
+   and so whether a real change of sides is moved or carried. This outranks the least link size.
 7. My results don't depend on how the groups are numbered, or on the order of my rows.
 8. A label only returns within the allowance, to one group, which has the required shares of its last
    members.
@@ -50,8 +37,17 @@ A letter is an item, and a word is a group.
 - The least link size is 1 by default, and never less. Each run goes by its own, and the links of
   earlier runs stay as they were recorded.
 - Two groups with different labels aren't linked if they share fewer items than the least link size,
-  and those items have moved, except in the two cases at the top. Exactly that many is enough. Each
-  pair is judged by itself, and the option never adds a link.
+  and those items have moved, except in the two cases below. Exactly that many is enough. Each pair is
+  judged by itself, and the option never adds a link.
+- For the sake of rule 6, two kinds of link stay however small they are. The least link size here is 3.
+  - The shared items are all of the old group, or all of the new one, not counting items that left or
+    joined. That's a plain merge or split. So `abcd / abc d` and `abcd / abc dxyz` are still splits,
+    and d is carried. One old customer among 1,000 newcomers still makes a split, though two from
+    different segments don't.
+  - The old label ended and the other is new, but the two groups have the shares that a label needs,
+    not counting items that left or joined. In `abc defg / abgxyz cdef`, a and b would have kept their
+    label but for x, y and z, so they're still carried. This holds even if a rival would have won that
+    label, which takes a tie or a share below a half.
 - A label that passes from the last run links its two groups, however small they are.
 - The allowance is how many runs in a row a label may miss and still return. It's 0 by default, and
   never negative. Each run goes by its own allowance and shares.

@@ -105,7 +105,7 @@ as *new*. Remembered members are in no flow.
 `least_link_size` items, unless those items are all the members of either group. Items that joined or
 left aren't counted here either, so one old customer in a group of newcomers is still a split. The first
 and fourth kinds hold at any size. That way nobody is said to have moved who didn't switch sides (see
-the question in NOTES.md). The default is 1, which takes no link away. Each run goes by its own, and
+rule 6 in NOTES.md). The default is 1, which takes no link away. Each run goes by its own, and
 earlier links stay as they were recorded. A number below 1 panics, so check one from outside with
 `LinkSize.of(n)`.
 
