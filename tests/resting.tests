@@ -1,10 +1,6 @@
 // Stories in which labels rest. A letter is an item, a word is a group, and "/" parts the runs.
 import regroup { Label, Options, Rest, Share }
-import ./stories { Story, play_with }
-
-fn play(sketch: Str, allowance: Int) -> Story {
-  play_with(sketch, List.filled(sketch.count("/") + 1, Options { allowance }))
-}
+import ./stories { play, play_with }
 
 test "two groups merge for a night and part again" {
   story = play("abcd ef / abcdef / abcd ef", 1)

@@ -8,6 +8,10 @@ pub data Story { reports: List<Report<Text, Text>>, lineage: Lineage }
 
 type Keeping = in_memory | as_json | as_bytes
 
+pub fn play(sketch: Str, allowance: Int) -> Story {
+  play_with(sketch, List.filled(sketch.count("/") + 1, Options { allowance }))
+}
+
 // Each run has its own options. The story has to be the same however the tracker is kept.
 pub fn play_with(sketch: Str, options: [Options]) -> Story {
   story = play_keeping(sketch, options, :in_memory)
