@@ -20,7 +20,8 @@ None.
    move, split or merge in that run.
 10. If my allowance is always 0, no label rests, and every answer is as it was before there were rests.
 11. The least link size never changes which label a group gets, or how many items a flow has.
-12. If my least link size is always 1, every answer is as it was before there was one.
+12. If my least link size is always 1, every answer is as it was before there was one, apart from what
+    follows from the tie between resting labels, below.
 
 ## Other rules
 A letter is an item, and a word is a group.
@@ -56,7 +57,9 @@ A letter is an item, and a word is a group.
   that one. One that's retired at once never rested, so it has no rest in the lineage.
 - The last run's labels are passed on first. A group that's still without one takes a resting label
   that has so far missed no more runs than the allowance, if it has both shares with all the remembered
-  members. Contests and ties go as for the last run's labels, however long each has rested.
+  members.
+- **The tie between resting labels.** The largest overlap wins, and then the fewest other members. If
+  those are equal, the most recently missing label wins, and then the older.
 - A report lists the labels that began to rest, returned and were retired, each in order. A run with
   the same groups is unchanged, even if a rest runs out.
 - In links, events, flows and the lists of items, a label that loses its group counts as ended, and

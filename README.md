@@ -88,9 +88,10 @@ otherwise gets one that has never been used. To let a group keep its label howev
 retired, and they're forgotten, in the first run by which it has missed more runs than the
 `allowance`, counting that one. The default is 0, which retires it at once. After the last run's labels
 have been passed on, the groups that are left compete in the same way for the resting labels that have
-so far missed no more runs than the allowance. All of a label's remembered members count toward its
-shares. Each run goes by its own allowance and shares. A negative allowance panics, so check one from
-outside with `Allowance.of(n)`.
+so far missed no more runs than the allowance. But between labels that tie on overlap and on other
+members, the most recently missing wins, and only then the older. All of a label's remembered members
+count toward its shares. Each run goes by its own allowance and shares. A negative allowance panics, so
+check one from outside with `Allowance.of(n)`.
 
 **Links.** An old group and a new one that share an item are linked if any of these is true, where
 "half" is `link_share`, and items that joined or left aren't counted as members. A label has

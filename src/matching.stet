@@ -8,18 +8,18 @@ part of tracker
 data Overlap<Group: Owned> { label: Label, group: Group, shared: Int, old_size: Int, new_size: Int }
 
 // Returns a label for each of today's groups. One that inherits none from the last run may take one
-// of the resting labels that are `offered`. Failing that it gets an unused label, counting up from
-// `first_unused`.
+// of the resting labels that are `offered`, each with the run that it went missing in. Failing that
+// it gets an unused label, counting up from `first_unused`.
 fn choose_labels<Item: Key + Ordered + Owned + Copy, Group: Key + Owned + Copy>(
   before: Map<Item, Label>,
   remembered: Map<Label, List<Item>>,
-  offered: [Label],
+  offered: Map<Label, Int>,
   today: Map<Item, Group>,
   first_unused: Label,
   options: Options,
 ) -> Map<Group, Label> {
   proved require every _, label in before { label < first_unused }
-  proved require every label in offered {
+  proved require every label, _ in offered {
     label < first_unused and remembered.has(label) and not is_used(before, label)
   }
 
@@ -47,7 +47,7 @@ fn choose_labels<Item: Key + Ordered + Owned + Copy, Group: Key + Owned + Copy>(
     }
   }
 
-  claim every label in offered {
+  claim every label, _ in offered {
     every group, given in result {
       if qualifies_again(remembered[label], today, group, options) {
         given < first_unused or is_used(result, label)
@@ -78,7 +78,7 @@ fn choose_labels<Item: Key + Ordered + Owned + Copy, Group: Key + Owned + Copy>(
         or (offered.has(label) and qualifies_again(remembered[label], today, group, options)))
   }
 
-  prove every label in offered {
+  prove every label, _ in offered {
     every group, _ in least {
       if qualifies_again(remembered[label], today, group, options) {
         passed.has(group) or is_used(passed, label)
@@ -123,27 +123,32 @@ fn heirs<Item: Key + Ordered + Owned + Copy, Group: Key + Owned + Copy>(
     }
   }
 
-  ranked(overlaps(before, today, new_sizes), least, options)
+  var candidates = overlaps(before, today, new_sizes).filter(it => may_inherit(it, options))
+
+  // The most shared members win, then the fewest unshared ones, and then the oldest label. The last
+  // tie goes by the members themselves, since the groups' names and order are arbitrary.
+  candidates.sort_by(it => (-it.shared, it.old_size + it.new_size, it.label, least[it.group]))
+  candidates
 }
 
 // Returns the groups that qualify for the resting labels that are offered, best first.
 fn claimants<Item: Key + Ordered + Owned + Copy, Group: Key + Owned + Copy>(
   remembered: Map<Label, List<Item>>,
-  offered: [Label],
+  offered: Map<Label, Int>,
   today: Map<Item, Group>,
   new_sizes: Map<Group, Int>,
   least: Map<Group, Item>,
   options: Options,
 ) -> List<Overlap<Group>> {
   proved require every group, size in new_sizes { size == size_of(today, group) }
-  proved require every label in offered { remembered.has(label) }
+  proved require every label, _ in offered { remembered.has(label) }
   claim every it in result {
     offered.has(it.label)
       and is_used(today, it.group)
       and qualifies_again(remembered[it.label], today, it.group, options)
   }
 
-  claim every label in offered {
+  claim every label, _ in offered {
     every group: Group {
       if qualifies_again(remembered[label], today, group, options) {
         any it in result { it.group == group and it.label == label }
@@ -152,16 +157,16 @@ fn claimants<Item: Key + Ordered + Owned + Copy, Group: Key + Owned + Copy>(
   }
 
   var found = List<Overlap<Group>>()
-  for at, next in offered {
+  for next, _ in offered {
     invariant every it in found {
       offered.has(it.label)
         and is_used(today, it.group)
         and is_overlap(it, remembered[it.label], today)
     }
 
-    invariant every label in offered[..at] {
+    invariant every label, _ in offered {
       every group: Group {
-        if qualifies_again(remembered[label], today, group, options) {
+        if not _rest.has(label) and qualifies_again(remembered[label], today, group, options) {
           any it in found { it.group == group and it.label == label }
         }
       }
@@ -170,7 +175,13 @@ fn claimants<Item: Key + Ordered + Owned + Copy, Group: Key + Owned + Copy>(
     found.append(remembered_overlaps(next, remembered[next], today, new_sizes))
   }
 
-  ranked(found, least, options)
+  var candidates = found.filter(it => may_inherit(it, options))
+
+  // Several labels may remember the same members. The one that they had last went missing last.
+  candidates.sort_by(
+    it => (-it.shared, it.old_size + it.new_size, -offered[it.label], it.label, least[it.group])
+  )
+  candidates
 }
 
 fn least_members<Item: Key + Ordered + Owned + Copy, Group: Key + Owned + Copy>(
@@ -292,25 +303,6 @@ spec fn is_overlap<Item: Key + Owned + Copy, Group: Key + Owned + Copy>(
     and overlap.shared >= 1
     and overlap.old_size == members.size
     and overlap.new_size == size_of(today, overlap.group)
-}
-
-// Returns the overlaps that have both shares, best first.
-fn ranked<Item: Key + Ordered + Owned + Copy, Group: Key + Owned + Copy>(
-  take found: List<Overlap<Group>>,
-  least: Map<Group, Item>,
-  options: Options,
-) -> List<Overlap<Group>> {
-  claim every it in result { (old found).has(it) and may_inherit(it, options) }
-  claim every it in old found {
-    if may_inherit(it, options) { result.has(it) }
-  }
-
-  var candidates = found.filter(overlap => may_inherit(overlap, options))
-
-  // The most shared members win, then the fewest unshared ones, and then the oldest label. The last
-  // tie goes by the members themselves, since the groups' names and order are arbitrary.
-  candidates.sort_by(it => (-it.shared, it.old_size + it.new_size, it.label, least[it.group]))
-  candidates
 }
 
 fn may_inherit<Group: Owned>(overlap: Overlap<Group>, options: Options) -> Bool {

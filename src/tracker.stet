@@ -207,14 +207,25 @@ fn Tracker.choose<Item: Key + Ordered + Owned + Copy, Group: Key + Owned + Copy>
     }
   }
 
-  offered = @remembered.keys().filter(label => @lineage.runs_missed(label) <= options.allowance)
-  prove every label: Label {
-    offered.has(label)
+  offered = @offered(options.allowance)
+  choose_labels(@labels, @remembered, offered, today, Label(@lineage.label_count() + 1), options)
+}
+
+// Returns the resting labels that may still return, each with the run that it went missing in.
+fn Tracker.offered(self, allowance: Int) -> Map<Label, Int> {
+  claim every label: Label {
+    result.has(label)
       == (@remembered.has(label)
-        and missed_by(@lineage.lives[Int(label) - 1], @lineage.run_count) <= options.allowance)
+        and missed_by(@lineage.lives[Int(label) - 1], @lineage.run_count) <= allowance)
   }
 
-  choose_labels(@labels, @remembered, offered, today, Label(@lineage.label_count() + 1), options)
+  var offered = Map<Label, Int>()
+  for label, _ in @remembered {
+    missed = @lineage.runs_missed(label)
+    if missed <= allowance { offered[label] = @lineage.run_count + 1 - missed }
+  }
+
+  offered
 }
 
 // Makes `after` the last run. Returns the labels that began to rest, returned and were retired.

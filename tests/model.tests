@@ -23,9 +23,11 @@ pub data Turnover { began_resting: List<Label>, returned: List<Label>, retired: 
 
 pub fn History.advance(edit self, today: [Set<Int>], options: Options) -> Turnover {
   var waiting = today.sorted_by(members => members.keys().min() else panic("a group has members"))
+  in_time = @resting
+    .filter(it => it.missed <= options.allowance)
+    .sorted_by(it => (it.missed, it.group.label))
   kept = hand_out(@groups, edit waiting, options)
-  in_time = @resting.filter(it => it.missed <= options.allowance).map(it => it.group)
-  returned = hand_out(in_time, edit waiting, options)
+  returned = hand_out(in_time.map(it => it.group), edit waiting, options)
   var after = kept + returned
   for members in waiting {
     @label_count += 1
@@ -46,9 +48,13 @@ pub fn History.advance(edit self, today: [Set<Int>], options: Options) -> Turnov
 }
 
 // Gives these groups' labels to waiting ones, by taking the best pair that's left until there's
-// none.
-fn hand_out(earlier: [Group], edit waiting: List<Set<Int>>, options: Options) -> List<Group> {
-  var offered = earlier.sorted_by(group => group.label), labeled = List<Group>()
+// none. Of pairs that are as good, it takes the first in the two lists.
+fn hand_out(
+  take offered: List<Group>,
+  edit waiting: List<Set<Int>>,
+  options: Options,
+) -> List<Group> {
+  var labeled = List<Group>()
   while best_pair(offered, waiting, options) is some((i, j)) {
     labeled.push(Group { label: offered.remove(i).label, members: waiting.remove(j) })
   }

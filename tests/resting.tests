@@ -67,15 +67,15 @@ test "the last run's labels are passed on first" {
   expect story.labels("cde") == [1] and story.lineage.status(Label(2)) == :resting
 }
 
-test "ties between resting labels go as other ties do" {
+test "ties between resting labels go to the most recently missing, and then as other ties do" {
   merged = play("ab cd / / abcd", 3)
   expect merged.labels("abcd") == [1] and merged.lineage.status(Label(2)) == :resting
 
   split = play("abcd / / cd ab", 3)
   expect split.labels("ab cd") == [1, 2] and split.lineage.life(Label(2))?.first_run == 3
 
-  // The older label wins, however long each has rested.
-  expect play(each("ab cd / ab / / abcd", "ab cd / cd / / abcd"), 3).labels("abcd") == [1]
+  expect play("ab cd / ab / / abcd", 3).labels("abcd") == [1]
+  expect play("ab cd / cd / / abcd", 3).labels("abcd") == [2]
 }
 
 test "an item can be remembered by several labels" {
