@@ -3,7 +3,49 @@
 import random
 import regroup { Label, Options, Tracker }
 import ./histories { Night, all_nights, flickering_nights, grouping, random_options }
-import ./stories { play }
+import ./stories { play, play_with }
+
+test "equal groups that merge for a night get their own labels back" {
+  parted = each("ab cd", "ab cdx")
+  story = play("cd / ab cd / abcd / {parted}", 2)
+  expect story.run(3).labels["abcd"] == Label(1)
+  expect story.labels(parted) == [2, 1]
+  expect story.turnover(4) == "resting [], returned [2], retired []"
+  expect "{story.run(4).events}" == "[1 split into 1, 2]"
+  expect story.run(4).carried.map(move => move.item) == ["a", "b"] and story.run(4).moved.is_empty()
+}
+
+test "with no allowance, the tie goes to the closer match or the least item" {
+  parted = each("ab cd", "ab cdx")
+  expect play("cd / ab cd / abcd / {parted}", 0).labels(parted) == [1, 3]
+}
+
+test "equal groups get their labels back after a longer merge, within the allowance" {
+  sketch = "cd / ab cd / abcd / abcd / ab cd"
+  expect play(sketch, 2).labels("ab cd") == [2, 1]
+
+  late = play(sketch, 1)
+  expect late.run(4).retired == [Label(2)] and late.labels("ab cd") == [1, 3]
+}
+
+test "a resting label only settles a tie if it could return to the group in that run" {
+  lowered = [5, 5, 5, 5, 1].map(allowance => Options { allowance })
+  expect play_with("cd / ab cd / abcd / abcd / ab cd", lowered).labels("ab cd") == [1, 3]
+  expect play("cd / abxyz cd / abcd / ab cd", 5).labels("ab cd") == [1, 3]
+}
+
+test "if both groups have a resting label, the one whose label went missing earlier goes first" {
+  story = play("def / d / de / abc def / abcdef / abc def", 7)
+  expect story.run(4).labels["def"] == Label(2) and story.run(4).labels["abc"] == Label(3)
+  expect story.labels("abc def") == [3, 2]
+  expect story.turnover(6) == "resting [], returned [3], retired []"
+  expect story.lineage.status(Label(1)) == :resting
+}
+
+test "a larger overlap still wins, though the other group is left with no label of its own" {
+  story = play("abcd efg / abcdefg / abc defg", 2)
+  expect story.labels("abc defg") == [3, 1] and story.lineage.status(Label(2)) == :resting
+}
 
 test "a group that misses a night gets its own label back, and not an older one" {
   story = play("abcdef / ab / abcd / abcdef / / abcdef", 7)
