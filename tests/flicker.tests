@@ -92,11 +92,12 @@ fn check_flickers(history: [Night], edit rng: random.Rng) {
   }
 }
 
-// The night, with some whole groups missing.
+// The night, with some whole groups merged or missing.
 fn flickered(night: Night, edit rng: random.Rng) -> Night {
+  groups = Set.of(night.filter_map(place => place))
   var fates = Map<Int, Int?>()
-  for group in Set.of(night.filter_map(place => place)) {
-    fates[group] = if rng.below(3) == 0 { none } else { group }
+  for group in groups {
+    fates[group] = if rng.below(4) == 0 { none } else { rng.below(groups.size) }
   }
 
   night.map(place => fates[try place])
