@@ -17,11 +17,14 @@ None.
 8. A label only returns within the allowance, to one group, which has the required shares of its last
    members.
 9. A return only changes which label a group gets in place of a new one. It never makes or hides a
-   move, split or merge in that run.
+   move, split or merge in that run. The one exception is the tie for a label of the last run, below,
+   which resting labels help to settle. Links then follow from the labels as usual.
 10. If my allowance is always 0, no label rests, and every answer is as it was before there were rests.
 11. The least link size never changes which label a group gets, or how many items a flow has.
 12. If my least link size is always 1, every answer is as it was before there was one, apart from what
-    follows from the tie between resting labels, below.
+    follows from the two ties below.
+13. With the default shares and an allowance of at least 1, if whole groups merge or go missing for one
+    run, and the next run is as before, every group has its own label back.
 
 ## Other rules
 A letter is an item, and a word is a group.
@@ -58,6 +61,11 @@ A letter is an item, and a word is a group.
 - The last run's labels are passed on first. A group that's still without one takes a resting label
   that has so far missed no more runs than the allowance, if it has both shares with all the remembered
   members.
+- **The tie for a label of the last run.** Of the groups that qualify for it and share equally many
+  members with it, one that qualifies for no resting label goes first. The others go by when the most
+  recent of their resting labels went missing, earliest first, and then by the fewest other members. A
+  resting label counts if it's within this run's allowance and the group has this run's shares with it,
+  even if it then goes to another group.
 - **The tie between resting labels.** The largest overlap wins, and then the fewest other members. If
   those are equal, the most recently missing label wins, and then the older.
 - A report lists the labels that began to rest, returned and were retired, each in order. A run with

@@ -38,7 +38,12 @@ the file either, since this job takes a missing one for the first night, and giv
 again. demo/main.stet follows some segments over four nights.
 
 If your groups flicker, as when two merge for a night and part again, pass `Options { allowance: 2 }`.
-A label may then miss up to two runs in a row, and still return to its group.
+A label may then miss up to two runs in a row, and still return to its group. With the default shares,
+if whole groups merge or go missing for one run, and the next is as before, each has its own label back.
+
+That may not hold if they part differently, since a larger overlap still wins. Say that a letter is an
+item, a word is a group, and "/" parts the runs. In `abcd efg / abcdefg / abc defg`, `defg` ends with the
+label that `abcd` had, `abc` gets a new one, and the label of `efg` goes on resting.
 
 If a few strays make splits and merges, as when a segment of newcomers takes one customer from each of
 two others, pass `Options { least_link_size: 10 }`. Fewer than ten items that switch sides together
@@ -79,10 +84,11 @@ as JSON or as bytes.
 
 **Labels.** A new group qualifies for an old label if the members that they share are at least half
 of the old group (`old_share`), and at least half of the new one (`new_share`). The largest overlap
-goes first. A tie goes to the pair with the fewest other members, then to the older label, and then
-to the group whose least item is smaller. A group that inherits no label may take a resting one, and
-otherwise gets one that has never been used. To let a group keep its label however much it grows, pass
-`Options { new_share: Share(0, 1) }`.
+goes first. A tie goes to a group that no resting label could return to in this run, and then to the
+group whose most recent such label went missing earliest. After that it goes to the pair with the
+fewest other members, then to the older label, and then to the group whose least item is smaller. A
+group that inherits no label may take a resting one, and otherwise gets one that has never been used.
+To let a group keep its label however much it grows, pass `Options { new_share: Share(0, 1) }`.
 
 **Rests.** A label that no group inherits rests, and remembers the members that it last had. It's
 retired, and they're forgotten, in the first run by which it has missed more runs than the
@@ -199,9 +205,11 @@ that a run never panics: its other indexes and sums are checked as it goes.
 
 **Only tested,** mostly against a plain model:
 - Which group wins a contested label, which new label a group gets, and the default options.
+- That every group has its own label back after whole groups merge or go missing for one run.
 - That the least link size never changes which label a group gets, and so no flow's size.
 - That the order of the rows and the groups' names make no difference.
-- That a run has the same moves and events with its returns as it would with new labels in their place.
+- That a run has the same moves and events with its returns as it would with new labels in their place,
+  unless resting labels settle a tie for a label of the last run.
 - That an item that moved would also have moved if nobody had joined or left. That has one
   exception: those items can hand a label to another group (see rule 6 in NOTES.md).
 - The order of the flows, the events, and a label's links.

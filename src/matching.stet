@@ -57,8 +57,10 @@ fn choose_labels<Item: Key + Ordered + Owned + Copy, Group: Key + Owned + Copy>(
 
   least = least_members(today)
   new_sizes = sizes(today)
+  returns = claimants(remembered, offered, today, new_sizes, least, options)
+  latest_rest = latest_rests(returns, offered)
   var labels = Map<Group, Label>()
-  pass_labels(edit labels, heirs(before, today, new_sizes, least, options))
+  pass_labels(edit labels, heirs(before, today, new_sizes, least, latest_rest, options))
   spec inherited = labels
   prove every group, label in inherited {
     qualifies(before, today, label, group, options) and is_used(before, label) and least.has(group)
@@ -70,7 +72,7 @@ fn choose_labels<Item: Key + Ordered + Owned + Copy, Group: Key + Owned + Copy>(
     }
   }
 
-  pass_labels(edit labels, claimants(remembered, offered, today, new_sizes, least, options))
+  pass_labels(edit labels, returns)
   spec passed = labels
   prove every group, label in passed {
     least.has(group)
@@ -112,6 +114,7 @@ fn heirs<Item: Key + Ordered + Owned + Copy, Group: Key + Owned + Copy>(
   today: Map<Item, Group>,
   new_sizes: Map<Group, Int>,
   least: Map<Group, Item>,
+  latest_rest: Map<Group, Int>,
   options: Options,
 ) -> List<Overlap<Group>> {
   proved require every group, size in new_sizes { size == size_of(today, group) }
@@ -125,9 +128,20 @@ fn heirs<Item: Key + Ordered + Owned + Copy, Group: Key + Owned + Copy>(
 
   var candidates = overlaps(before, today, new_sizes).filter(it => may_inherit(it, options))
 
-  // The most shared members win, then the fewest unshared ones, and then the oldest label. The last
-  // tie goes by the members themselves, since the groups' names and order are arbitrary.
-  candidates.sort_by(it => (-it.shared, it.old_size + it.new_size, it.label, least[it.group]))
+  // The most shared members win. A tie goes to a group with no resting label to fall back on, and
+  // then to the one whose latest rest began earliest. So after a brief merge, the group that lost
+  // its label in it gives way, and gets that one back. Next come the fewest unshared members, and
+  // the oldest label. The last tie goes by the members, since the groups' names and order are
+  // arbitrary.
+  candidates.sort_by(
+    it => (
+      -it.shared,
+      latest_rest.get(it.group) else 0,
+      it.old_size + it.new_size,
+      it.label,
+      least[it.group],
+    )
+  )
   candidates
 }
 
@@ -182,6 +196,21 @@ fn claimants<Item: Key + Ordered + Owned + Copy, Group: Key + Owned + Copy>(
     it => (-it.shared, it.old_size + it.new_size, -offered[it.label], it.label, least[it.group])
   )
   candidates
+}
+
+// For each group that a resting label may return to, the latest run in which such a label went
+// missing.
+fn latest_rests<Group: Key + Owned + Copy>(
+  returns: [Overlap<Group>],
+  offered: Map<Label, Int>,
+) -> Map<Group, Int> {
+  var latest = Map<Group, Int>()
+  for it in returns {
+    edit run = latest.get_or_insert(it.group, 0)
+    run = max(run, offered[it.label])
+  }
+
+  latest
 }
 
 fn least_members<Item: Key + Ordered + Owned + Copy, Group: Key + Owned + Copy>(

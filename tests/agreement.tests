@@ -2,7 +2,7 @@
 import random
 import regroup { Flow, FlowKind, Label, Member, Move, Options, Report, Tracker }
 import ./histories {
-  Night, all_nights, flickering_nights, grouping, random_nights, random_options, rows,
+  Night, all_nights, flickering_nights, grouping, random_nights, random_options, rows, tied_nights,
 }
 import ./model { History, Step, Turnover }
 
@@ -33,6 +33,11 @@ test "it agrees with the model on every three groupings of three items, when lab
 test "it agrees with the model when groups flicker, and each run has its own options" (seed: u32) {
   var rng = random.new(seed)
   check_history(flickering_nights(edit rng).map(night => { (night, random_options(edit rng)) }))
+}
+
+test "it agrees with the model when many groups and resting labels tie" (seed: u32) {
+  var rng = random.new(seed)
+  check_history(tied_nights(edit rng).map(night => { (night, random_options(edit rng)) }))
 }
 
 test "compare gives the first two reports of a new tracker" (seed: u32) {

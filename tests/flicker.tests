@@ -2,7 +2,7 @@
 // parts the runs.
 import random
 import regroup { Label, Options, Tracker }
-import ./histories { Night, all_nights, flickering_nights, grouping, random_options }
+import ./histories { Night, flickering_nights, grouping, random_options, tied_nights }
 import ./stories { play, play_with }
 
 test "equal groups that merge for a night get their own labels back" {
@@ -64,11 +64,9 @@ test "of labels that went missing together, the older returns" {
   expect play("ab cd / / abcd", 7).labels("abcd") == [1]
 }
 
-// Few items make many ties, and leave many labels that remember the same members.
 test "after any history of a few items, a flicker changes no label" (seed: u32) {
   var rng = random.new(seed)
-  nights = all_nights(3 + rng.below(4))
-  check_flickers(List.filled_by(40, _ => nights[rng.below(nights.size)]), edit rng)
+  check_flickers(tied_nights(edit rng), edit rng)
 }
 
 test "after any history of larger groups, a flicker changes no label" (seed: u32) {

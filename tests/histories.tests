@@ -58,6 +58,13 @@ pub fn flickering_nights(edit rng: random.Rng) -> List<Night> {
   List.filled_by(12, _ => if rng.below(6) == 0 { empty } else { nights[rng.below(nights.size)] })
 }
 
+// Unrelated groupings of a few items. They make many ties, and leave many labels that remember the
+// same members.
+pub fn tied_nights(edit rng: random.Rng) -> List<Night> {
+  nights = all_nights(3 + rng.below(4))
+  List.filled_by(40, _ => nights[rng.below(nights.size)])
+}
+
 fn random_place(edit rng: random.Rng) -> Int? {
   if rng.below(5) == 0 { none } else { rng.below(7) }
 }

@@ -26,8 +26,8 @@ pub fn History.advance(edit self, today: [Set<Int>], options: Options) -> Turnov
   in_time = @resting
     .filter(it => it.missed <= options.allowance)
     .sorted_by(it => (it.missed, it.group.label))
-  kept = hand_out(@groups, edit waiting, options)
-  returned = hand_out(in_time.map(it => it.group), edit waiting, options)
+  kept = hand_out(@groups, edit waiting, in_time, options)
+  returned = hand_out(in_time.map(it => it.group), edit waiting, [], options)
   var after = kept + returned
   for members in waiting {
     @label_count += 1
@@ -48,33 +48,51 @@ pub fn History.advance(edit self, today: [Set<Int>], options: Options) -> Turnov
 }
 
 // Gives these groups' labels to waiting ones, by taking the best pair that's left until there's
-// none. Of pairs that are as good, it takes the first in the two lists.
+// none. Of pairs that are as good, it takes the first in the two lists. `later` has the labels that
+// will be offered after these.
 fn hand_out(
   take offered: List<Group>,
   edit waiting: List<Set<Int>>,
+  later: [Absence],
   options: Options,
 ) -> List<Group> {
   var labeled = List<Group>()
-  while best_pair(offered, waiting, options) is some((i, j)) {
+  while best_pair(offered, waiting, later, options) is some((i, j)) {
     labeled.push(Group { label: offered.remove(i).label, members: waiting.remove(j) })
   }
 
   labeled
 }
 
-fn best_pair(offered: [Group], waiting: [Set<Int>], options: Options) -> (Int, Int)? {
-  var best: (Int, Int)? = none, best_score = (0, 0)
+fn best_pair(
+  offered: [Group],
+  waiting: [Set<Int>],
+  later: [Absence],
+  options: Options,
+) -> (Int, Int)? {
+  var best: (Int, Int)? = none, best_score = (0, 0, 0)
   for i, group in offered {
     for j, members in waiting {
-      both = shared(group.members, members)
-      score = (both, -group.members.union(members).size)
-      is_enough = reaches(options.old_share, both, group.members.size)
-        and reaches(options.new_share, both, members.size)
-      if is_enough and score > best_score { (best, best_score) = (some((i, j)), score) }
+      if not qualifies(members, group, options) { continue }
+      missed = later.filter(it => qualifies(members, it.group, options)).map(it => it.missed)
+      score = (
+        shared(group.members, members),
+        missed.min() else Int.max_value(),
+        -group.members.union(members).size,
+      )
+
+      if score > best_score { (best, best_score) = (some((i, j)), score) }
     }
   }
 
   best
+}
+
+fn qualifies(members: Set<Int>, earlier: Group, options: Options) -> Bool {
+  both = shared(earlier.members, members)
+  both > 0
+    and reaches(options.old_share, both, earlier.members.size)
+    and reaches(options.new_share, both, members.size)
 }
 
 // Two runs' groups, each in the order of their labels.

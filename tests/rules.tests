@@ -1,7 +1,9 @@
 // The rules in NOTES.md, as a user would check them, with no model of how labels are chosen.
 import random
 import regroup { Event, Flow, Grouping, Label, Move, Options, Report, Tracker }
-import ./histories { Night, flickering_nights, grouping, random_nights, random_options, rows }
+import ./histories {
+  Night, flickering_nights, grouping, random_nights, random_options, rows, tied_nights,
+}
 
 // The same groups, under other names and in another order.
 fn disguised(night: Night, edit rng: random.Rng) -> Grouping<Int, Int> {
@@ -26,7 +28,7 @@ test "renumbering is never a change, whatever came before" (seed: u32) {
 test "the groups' names and the order of the rows make no difference" (seed: u32) {
   var rng = random.new(seed), plain = Tracker<Int>.new(), other = Tracker<Int>.new()
   options = random_options(edit rng)
-  for night in random_nights(edit rng) + flickering_nights(edit rng) {
+  for night in random_nights(edit rng) + flickering_nights(edit rng) + tied_nights(edit rng) {
     var expected = plain.advance(grouping(night), options)
     report = other.advance(disguised(night, edit rng), options)
     expected.labels = report.labels  // Their keys are the names, so the items' labels are compared.
@@ -175,16 +177,52 @@ fn renamed(event: Event, names: Map<Label, Label>) -> Event {
   }
 }
 
+// Whether two groups qualify for a label of the last run with equally many members, and the latest
+// resting labels that they qualify for went missing in different runs, or just one has any. `known`
+// has each label that isn't retired, with how many runs it has missed and its last members.
+fn has_tie_that_rests_settle(
+  known: Map<Label, (Int, Set<Int>)>,
+  night: Night,
+  options: Options,
+) -> Bool {
+  var rivals = Map<(Label, Int), Set<Int?>>()
+  for _, found in rows(night).group_by(row => row.1) {
+    var bids = List<(Label, Int)>(), absences = List<Int>()
+    for label, (missed, members) in known {
+      shared = found.count(row => members.has(row.0))
+      has_shares = shared >= 1
+        and options.old_share.is_met(shared, members.size)
+        and options.new_share.is_met(shared, found.size)
+      if has_shares and missed == 0 { bids.push((label, shared)) }
+      if has_shares and 1 <= missed <= options.allowance { absences.push(missed) }
+    }
+
+    for bid in bids { rivals.get_or_insert(bid, Set()).add(absences.min()) }
+  }
+
+  rivals.any((_, absences) => absences.size > 1)
+}
+
 test "a return only changes which label a group gets in place of a new one" (seed: u32) {
-  var rng = random.new(seed), tracker = Tracker<Int>.new()
-  for night in flickering_nights(edit rng) {
+  var rng = random.new(seed), tracker = Tracker<Int>.new(), known = Map<Label, (Int, Set<Int>)>()
+  for night in flickering_nights(edit rng) + tied_nights(edit rng) {
+    known.retain((label, _) => tracker.lineage.status(label) == :resting)
+    for _, edit seen in known { seen.0 += 1 }
+    for _, label in tracker.labels { known[label] = (0, members_of(tracker.labels, label)) }
+
     (options, used) = (random_options(edit rng), tracker.lineage.label_count())
     var impatient = copy tracker
     plain = impatient.advance(grouping(night), Options { ..options, allowance: 0 })
     report = tracker.advance(grouping(night), options)
+    expect plain.returned.is_empty()
 
     names = Map.of_pairs(plain.labels.map((group, label) => (label, report.labels[group])))
-    expect plain.returned.is_empty() and names.all((label, it) => label == it or Int(label) > used)
+    if names.any((label, it) => label != it and Int(label) <= used) {
+      // This is rule 9's one exception.
+      expect has_tie_that_rests_settle(known, night, options)
+      continue
+    }
+
     expect report.moved == plain.moved.map(move => Move { ..move, to: names[move.to] })
     expect report.carried == plain.carried.map(move => Move { ..move, to: names[move.to] })
     expect report.events.size == plain.events.size
