@@ -5,32 +5,10 @@ This Stet package compares tonight's groups with last night's. It gives each gro
 names the splits, merges and continuations, lists the items that really moved, and keeps a lineage
 that you can follow over many runs.
 
-Add it to your project with `stet add PATH/TO/regroup local/regroup`. With `may edit segments.json`
-under its limits in package.stet, a nightly job looks like this:
-
-```stet
-import io
-import json
-import local/regroup { Grouping, Tracker }
-
-fn load() -> Tracker<Text> {
-  saved = io.read("segments.json") catch io.Error { reason: :missing, .. } { return Tracker.new() }
-  json.decode_saved<Tracker<Text>>(saved)
-}
-
-fn main() {
-  // Each row is an item, and its group in tonight's results.
-  rows: List<(Text, Int)> = [("ann", 7), ("bo", 7), ("cy", 3)]
-
-  var tracker = load()
-  report = tracker.advance(Grouping.of_rows(rows))
-  io.save("segments.json", json.encode(tracker))
-
-  for group, label in report.labels { Console.print("group {group} has label {label}") }
-  for event in report.events { Console.print("{event}") }
-  for move in report.moved { Console.print("{move.item} moved from {move.from} to {move.to}") }
-}
-```
+Add it to your project with `stet add PATH/TO/regroup local/regroup`. For a nightly job, copy
+nightly/main.stet to your src/main.stet, change its `import regroup` to `import local/regroup`, and run
+`stet needs src/main.stet --fix`, `stet accept` and `stet release`. It reads a CSV file with the columns
+`item` and `group`.
 
 Save the tracker before you publish its labels, and let only one job use it at a time. If a night's
 input looks wrong, don't save: with no allowance, an empty one retires every label for good. Don't lose

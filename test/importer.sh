@@ -43,21 +43,22 @@ if ! grep -q '^Proved  *1 claim\b' release.log; then
   exit 1
 fi
 
-# Users copy the nightly job in README.md, so it's run just as it's written there.
+# Users copy the nightly job, so it's set up just as README.md says.
 start_project
-sed -n '/^```stet$/,/^```$/p' "$package/README.md" | grep -v '^```' > src/main.stet
+sed 's|^import regroup|import local/regroup|' "$package/nightly/main.stet" > src/main.stet
 stet needs src/main.stet --fix
 stet accept
 stet release
+printf 'item,group\nann,7\nbo,7\ncy,3\n' > rows.csv
 for event in appeared continued; do
-  out/main > night.log
+  out/main rows.csv > night.log
   grep -x "1 $event" night.log
 done
 
 # It mustn't save over a file that holds more than it understands, such as a later version's.
 sed 's/"label":1,/&"name":"loyal",/' segments.json > later.json
 cp later.json segments.json
-if out/main || ! cmp later.json segments.json; then
+if out/main rows.csv || ! cmp later.json segments.json; then
   echo "the nightly job didn't refuse a file with an unknown field"
   exit 1
 fi

@@ -1,0 +1,51 @@
+// Runs the job on a simulated machine. In a sketch, a letter is an item and a word is a group. The
+// groups are numbered from 0.
+import server/scenarios { CommandResult, read_file, run_command, write_file }
+
+fn with_job(scene: fn()) { scenarios.run(main, autostart: false, scene) }
+
+// Writes the night's rows, and returns the job's arguments.
+fn prepare(run: Int, sketch: Str) -> Text {
+  var rows = "item,group\n"
+  for group, word in sketch.words().list() {
+    for item in word.chars { rows.add("{item},{group}\n") }
+  }
+
+  name = "run{run}-{sketch.replace(" ", "-")}.csv"
+  write_file(name, rows)
+  name
+}
+
+fn night(run: Int, sketch: Str) -> CommandResult { run_command(prepare(run, sketch)) }
+
+fn published(lines: [Text]) -> CommandResult { CommandResult { stdout: lines.join("\n") + "\n" } }
+
+// The job has to say why, fail, publish nothing, and leave what's saved alone.
+fn check_refused(arguments: Str, reason: Str) {
+  before = read_file("segments.json")
+  result = run_command(arguments)
+  expect result.exit_code == 1 and result.stdout == ""
+  expect result.stderr.contains(reason)
+  expect read_file("segments.json") == before
+}
+
+test "it reports each night's labels, events and moves" with scenarios {
+  with_job(() => {
+    expect night(1, "abc def")
+      == published(["group 0 has label 1", "group 1 has label 2", "1 appeared", "2 appeared"])
+    expect night(2, "ef abcd") == published([
+      "group 1 has label 1",
+      "group 0 has label 2",
+      "1 continued",
+      "2 continued",
+      "d moved from 2 to 1",
+    ])
+  })
+}
+
+test "it refuses rows that make no sense" with scenarios {
+  with_job(() => {
+    expect night(1, "ab").exit_code == 0
+    check_refused(prepare(2, "ab bc"), "item b is in both group 0 and group 1")
+  })
+}
