@@ -1,6 +1,7 @@
 // Runs the job on a simulated machine. In a sketch, a letter is an item and a word is a group. The
 // groups are numbered from 0.
-import server/scenarios { CommandResult, read_file, run_command, write_file }
+import tasks
+import server/scenarios { CommandResult, read_file, remove_file, run_command, write_file }
 
 fn with_job(scene: fn()) { scenarios.run(main, autostart: false, scene) }
 
@@ -19,6 +20,12 @@ fn prepare(run: Int, sketch: Str) -> Text {
 fn night(run: Int, sketch: Str) -> CommandResult { run_command(prepare(run, sketch)) }
 
 fn published(lines: [Text]) -> CommandResult { CommandResult { stdout: lines.join("\n") + "\n" } }
+
+fn saved_file() -> Text {
+  read_file("segments.json") else panic("a run has been saved")
+}
+
+fn saved_tracker() -> Tracker<Text> { json.decode_saved<Tracker<Text>>(saved_file()) }
 
 // The job has to say why, fail, publish nothing, and leave what's saved alone.
 fn check_refused(arguments: Str, reason: Str) {
@@ -47,5 +54,41 @@ test "it refuses rows that make no sense" with scenarios {
   with_job(() => {
     expect night(1, "ab").exit_code == 0
     check_refused(prepare(2, "ab bc"), "item b is in both group 0 and group 1")
+  })
+}
+
+test "of twenty jobs that start a run together, each with its own new group, just one succeeds"
+    with scenarios {
+  with_job(() => {
+    expect night(1, "ab").exit_code == 0
+    items = "cdefghijklmnopqrstuv".char_list()
+    commands = items.map(item => prepare(2, "ab {item}"))
+    results = tasks.map_index(commands.size, index => run_command(commands[index]))
+
+    expect results.count(it => it.exit_code == 1 and it.stdout == "") == 19
+    winner = results.find_where(it => it.exit_code == 0) else panic("one job has to succeed")
+    expect results[winner].stdout.contains("group 1 has label 2\n")
+    tracker = saved_tracker()
+    expect tracker.lineage.run_count == 2
+    expect tracker.labels.keys().sorted() == ["a", "b", "{items[winner]}"]
+  })
+}
+
+test "a lost file is noticed, and run 1 then starts afresh" with scenarios {
+  with_job(() => {
+    expect night(1, "ab").exit_code == 0 and night(2, "ab cd").exit_code == 0
+    remove_file("segments.json")
+    check_refused(prepare(3, "ab xy"), "the next run is 1")
+    expect night(1, "ab") == published(["group 0 has label 1", "1 appeared"])
+  })
+}
+
+test "an older file is noticed" with scenarios {
+  with_job(() => {
+    expect night(1, "ab").exit_code == 0
+    older = saved_file()
+    expect night(2, "ab cd").exit_code == 0
+    write_file("segments.json", older)
+    check_refused(prepare(3, "ab xy"), "the next run is 2")
   })
 }
