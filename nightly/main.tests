@@ -1,7 +1,9 @@
 // Runs the job on a simulated machine. In a sketch, a letter is an item and a word is a group. The
 // groups are numbered from 0.
 import tasks
-import server/scenarios { CommandResult, read_file, remove_file, run_command, write_file }
+import server/scenarios {
+  CommandResult, check_concurrent, read_file, remove_file, run_command, write_file,
+}
 
 fn with_job(scene: fn()) { scenarios.run(main, autostart: false, scene) }
 
@@ -90,5 +92,78 @@ test "an older file is noticed" with scenarios {
     expect night(2, "ab cd").exit_code == 0
     write_file("segments.json", older)
     check_refused(prepare(3, "ab xy"), "the next run is 2")
+  })
+}
+
+table Sketch | text: Str {
+  halves     | "abc def"
+  shifted    | "ab cdef"
+  renumbered | "cdef ab"
+  merged     | "abcdef"
+  split      | "ab cd ef"
+  shrunk     | "ab cde"
+  grown      | "ab cdef x"
+}
+
+// How far a run is past the last one that's saved.
+type Lead = Int where -2 <= it <= 2
+
+type Step =
+  | next(Sketch)
+  | other(Lead, Sketch)
+  | go_back  // The last run's file is replaced by the one before it, or lost if there's none.
+
+// What a job has to publish for `today`, if just these nights have counted.
+fn expected(nights: [Sketch], today: Sketch) -> CommandResult {
+  var tracker = Tracker<Char>.new()
+  for earlier in nights { _ = tracker.advance(earlier.grouping(), options) }
+  report = tracker.advance(today.grouping(), options)
+  published(
+    report.labels.map((group, label) => "group {group} has label {label}")
+      + report.events.map(event => "{event}")
+      + report.moved.map(move => "{move.item} moved from {move.from} to {move.to}")
+  )
+}
+
+fn Sketch.grouping(self) -> Grouping<Char, Int> {
+  Grouping.of_lists<Char>(@text.words().map(word => word.char_list()))
+}
+
+test "whatever runs it's given, a night counts once and in its turn" (steps: List<Step>)
+    with scenarios {
+  with_job(() => {
+    var nights = List<Sketch>(), older_files = List<Text?>()
+    for step in steps {
+      (run, today) = match step {
+        :next(sketch) => (nights.size + 1, sketch)
+        :other(lead, sketch) => (nights.size + lead, sketch)
+        :go_back => {
+          put_back(older_files.pop() else continue)
+          _ = nights.pop()
+          continue
+        }
+      }
+
+      before = read_file("segments.json")
+      if run == nights.size + 1 {
+        expect night(run, today.text) == expected(nights, today)
+        nights.push(today)
+        older_files.push(before)
+      } else {
+        check_refused(prepare(run, today.text), "run {run} ")
+      }
+    }
+  })
+}
+
+fn put_back(file: Text?) {
+  if file is some(text) { write_file("segments.json", text) } else { remove_file("segments.json") }
+}
+
+test "two jobs at once act as if one ran after the other" with scenarios {
+  with_job(() => {
+    run = each(1, 2)
+    if run == 2 { expect night(1, "ab").exit_code == 0 }
+    check_concurrent(prepare(run, "ab cd"), prepare(run + each(-1, 0, 1), each("ab", "cd ab")))
   })
 }
