@@ -25,6 +25,8 @@ None.
     follows from the two ties below.
 13. With the default shares and an allowance of at least 1, if whole groups merge or go missing for one
     run, and the next run is as before, every group has its own label back.
+14. The nightly job never publishes a label that it hasn't saved, or gives one out twice, unless my file
+    is lost or older and the run's number matches it.
 
 ## Other rules
 A letter is an item, and a word is a group.

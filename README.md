@@ -7,13 +7,8 @@ that you can follow over many runs.
 
 Add it to your project with `stet add PATH/TO/regroup local/regroup`. For a nightly job, copy
 nightly/main.stet to your src/main.stet, change its `import regroup` to `import local/regroup`, and run
-`stet needs src/main.stet --fix`, `stet accept` and `stet release`. It reads a CSV file with the columns
-`item` and `group`.
-
-Save the tracker before you publish its labels, and let only one job use it at a time. If a night's
-input looks wrong, don't save: with no allowance, an empty one retires every label for good. Don't lose
-the file either, since this job takes a missing one for the first night, and gives out labels from 1
-again. demo/main.stet follows some segments over four nights.
+`stet needs src/main.stet --fix`, `stet accept` and `stet release`. "The nightly job", below, says how
+it's used. demo/main.stet follows some segments over four nights.
 
 If your groups flicker, as when two merge for a night and part again, pass `Options { allowance: 2 }`.
 A label may then miss up to two runs in a row, and still return to its group. With the default shares,
@@ -27,6 +22,21 @@ If a few strays make splits and merges, as when a segment of newcomers takes one
 two others, pass `Options { least_link_size: 10 }`. Fewer than ten items that switch sides together
 have then usually just moved. But a plain split or merge is still reported, however small it is, and
 so is one old customer in a segment of newcomers. "Strays", below, has the exceptions.
+
+## The nightly job
+
+Tell the job which run it's doing, counting from 1, and give it a CSV file with the columns `item` and
+`group`, as in `out/main 12 tonight.csv`. Items are texts and groups are numbers. It keeps its history
+in segments.json, in the folder where it runs, and a missing file has had no runs. Set your options at
+the top of its source.
+- Given the next run, it saves, and then prints the labels, events and moves.
+- It refuses anything else. It says why, exits with 1, prints no label and leaves the file alone.
+
+Jobs that start together on one machine take turns at the file. With no allowance, an empty night
+retires every label for good.
+
+**A lost or older file goes unnoticed if the run's number matches it,** and a published label may then
+go to another group. So take the number from your schedule, and never from the file.
 
 ## The calls
 

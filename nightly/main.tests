@@ -16,7 +16,7 @@ fn prepare(run: Int, sketch: Str) -> Text {
 
   name = "run{run}-{sketch.replace(" ", "-")}.csv"
   write_file(name, rows)
-  name
+  "{run} {name}"
 }
 
 fn night(run: Int, sketch: Str) -> CommandResult { run_command(prepare(run, sketch)) }

@@ -50,15 +50,13 @@ stet needs src/main.stet --fix
 stet accept
 stet release
 printf 'item,group\nann,7\nbo,7\ncy,3\n' > rows.csv
-for event in appeared continued; do
-  out/main rows.csv > night.log
-  grep -x "1 $event" night.log
-done
+out/main 1 rows.csv | grep -x "1 appeared"
+out/main 2 rows.csv | grep -x "1 continued"
 
 # It mustn't save over a file that holds more than it understands, such as a later version's.
 sed 's/"label":1,/&"name":"loyal",/' segments.json > later.json
 cp later.json segments.json
-if out/main rows.csv || ! cmp later.json segments.json; then
+if out/main 3 rows.csv || ! cmp later.json segments.json; then
   echo "the nightly job didn't refuse a file with an unknown field"
   exit 1
 fi
