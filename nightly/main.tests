@@ -2,7 +2,7 @@
 // groups are numbered from 0.
 import tasks
 import server/scenarios {
-  CommandResult, check_concurrent, read_file, remove_file, run_command, write_file,
+  CommandResult, check_concurrent, read_file, remove_file, run_command, start_command, write_file,
 }
 
 fn with_job(scene: fn()) { scenarios.run(main, autostart: false, scene) }
@@ -92,6 +92,55 @@ test "an older file is noticed" with scenarios {
     expect night(2, "ab cd").exit_code == 0
     write_file("segments.json", older)
     check_refused(prepare(3, "ab xy"), "the next run is 2")
+  })
+}
+
+// Runs a night whose output can't be written.
+fn unheard_night(run: Int, sketch: Str) {
+  job = start_command(prepare(run, sketch))
+  job.close_output()
+  expect job.wait_for_exit(1m) is some(code) and code != 0
+}
+
+test "a retry repeats the night's moves, under the numbers just given" with scenarios {
+  with_job(() => {
+    expect night(1, "abc def").exit_code == 0
+    unheard_night(2, "ab cdef")
+    before = saved_file()
+    expect night(2, "cdef ab") == published([
+      "group 1 has label 1",
+      "group 0 has label 2",
+      "1 continued",
+      "2 continued",
+      "c moved from 1 to 2",
+    ])
+    expect saved_file() == before and saved_tracker().lineage.run_count == 2
+
+    check_refused(prepare(2, "abcd ef"), "run 2 was saved with other groups")
+    for run in [0, 1, 4] {
+      for sketch in ["abc def", "ab cdef", "xy"] {
+        check_refused(prepare(run, sketch), "the next run is 3")
+      }
+    }
+
+    expect night(3, "ab cdef")
+      == published(["group 0 has label 1", "group 1 has label 2", "1 continued", "2 continued"])
+  })
+}
+
+test "a file that has only a tracker works for its next run, but can't repeat its last"
+    with scenarios {
+  with_job(() => {
+    // The job that was in README.md wrote this for `abc def / ab cdef`.
+    write_file(
+      "segments.json",
+      `{"run_count":2,"label_count":2,"labels":[{"label":1,"first_run":1,"members":["a","b"]},`
+        + `{"label":2,"first_run":1,"members":["c","d","e","f"]}],"links":[]}`,
+    )
+    check_refused(prepare(2, "ab cdef"), "run 2 can't be repeated")
+    third = night(3, "abc def")
+    expect third.exit_code == 0 and third.stdout.contains("c moved from 2 to 1\n")
+    expect night(3, "abc def") == third
   })
 }
 
