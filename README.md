@@ -29,7 +29,7 @@ Tell the job which run it's doing, counting from 1, and give it a CSV file with 
 `group`, as in `out/main 12 tonight.csv`. Items are texts and groups are numbers. It keeps its history
 in segments.json, in the folder where it runs, and a missing file has had no runs. Set your options at
 the top of its source.
-- Given the next run, it saves, and then prints the labels, events and moves.
+- Given the next run, it saves, and then prints the labels in order, the events and the moves.
 - It refuses anything else. It says why, exits with 1, prints no label and leaves the file alone.
 
 Jobs that start together on one machine take turns at the file. With no allowance, an empty night

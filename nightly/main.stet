@@ -24,7 +24,10 @@ fn main() -> u8 {
   today = read_groups(arguments.rows.path())
   report = record(arguments.run, today)
 
-  for group, label in report.labels { Console.print("group {group} has label {label}") }
+  for (label, group) in report.labels.map((group, label) => (label, group)).sorted() {
+    Console.print("group {group} has label {label}")
+  }
+
   for event in report.events { Console.print("{event}") }
   for move in report.moved {
     Console.print("{move.item} moved from {move.from} to {move.to}")

@@ -168,7 +168,9 @@ fn expected(nights: [Sketch], today: Sketch) -> CommandResult {
   for earlier in nights { _ = tracker.advance(earlier.grouping(), options) }
   report = tracker.advance(today.grouping(), options)
   published(
-    report.labels.map((group, label) => "group {group} has label {label}")
+    report.labels.entry_list()
+        .sorted_by(it => it.value)
+        .map(it => "group {it.key} has label {it.value}")
       + report.events.map(event => "{event}")
       + report.moved.map(move => "{move.item} moved from {move.from} to {move.to}")
   )
