@@ -2,7 +2,8 @@
 // groups are numbered from 0.
 import tasks
 import server/scenarios {
-  CommandResult, check_concurrent, read_file, remove_file, run_command, start_command, write_file,
+  CommandResult, check_concurrent, power_loss, read_file, remove_file, run_command, start_command,
+  write_file,
 }
 
 fn with_job(scene: fn()) { scenarios.run(main, autostart: false, scene) }
@@ -159,6 +160,8 @@ type Lead = Int where -2 <= it <= 2
 
 type Step =
   | next(Sketch)
+  | unheard(Sketch)  // The next run, with its output lost.
+  | retry
   | other(Lead, Sketch)
   | go_back  // The last run's file is replaced by the one before it, or lost if there's none.
 
@@ -176,17 +179,21 @@ fn expected(nights: [Sketch], today: Sketch) -> CommandResult {
   )
 }
 
+fn Sketch.groups(self) -> Set<Text> { Set.of(@text.words().map(word => "{word}")) }
+
 fn Sketch.grouping(self) -> Grouping<Char, Int> {
   Grouping.of_lists<Char>(@text.words().map(word => word.char_list()))
 }
 
-test "whatever runs it's given, a night counts once and in its turn" (steps: List<Step>)
-    with scenarios {
+test "whatever runs it's given, a night counts once, in its turn, and can be repeated" (
+  steps: List<Step>,
+) with scenarios {
   with_job(() => {
     var nights = List<Sketch>(), older_files = List<Text?>()
     for step in steps {
       (run, today) = match step {
-        :next(sketch) => (nights.size + 1, sketch)
+        :next(sketch) | :unheard(sketch) => (nights.size + 1, sketch)
+        :retry => (nights.size, nights.last() else continue)
         :other(lead, sketch) => (nights.size + lead, sketch)
         :go_back => {
           put_back(older_files.pop() else continue)
@@ -197,9 +204,17 @@ test "whatever runs it's given, a night counts once and in its turn" (steps: Lis
 
       before = read_file("segments.json")
       if run == nights.size + 1 {
-        expect night(run, today.text) == expected(nights, today)
+        if step is :unheard(_) {
+          unheard_night(run, today.text)
+        } else {
+          expect night(run, today.text) == expected(nights, today)
+        }
+
         nights.push(today)
         older_files.push(before)
+      } else if run == nights.size and nights.last()?.groups() == today.groups() {
+        expect night(run, today.text) == expected(nights[..run - 1], today)
+        expect read_file("segments.json") == before
       } else {
         check_refused(prepare(run, today.text), "run {run} ")
       }
@@ -216,5 +231,31 @@ test "two jobs at once act as if one ran after the other" with scenarios {
     run = each(1, 2)
     if run == 2 { expect night(1, "ab").exit_code == 0 }
     check_concurrent(prepare(run, "ab cd"), prepare(run + each(-1, 0, 1), each("ab", "cd ab")))
+  })
+}
+
+test "whatever fails while a night is started twice, a retry has its moves, and it counts once"
+    with scenarios {
+  with_job(() => {
+    expect night(1, "abc def").exit_code == 0
+    (command, report) = (prepare(2, "ab cdef"), expected([:halves], :shifted))
+    for result in simulate(() => tasks.map_index(2, _ => run_command(command))) {
+      expect report.stdout.starts_with(result.stdout)
+      expect result.exit_code != 0 or result.stdout == report.stdout
+    }
+
+    expect run_command(command) == report
+    power_loss()
+    expect saved_tracker().lineage.run_count == 2
+  })
+}
+
+test "whatever fails, a label that was published is never given to another group" with scenarios {
+  with_job(() => {
+    expect night(1, "ab").exit_code == 0
+    command = prepare(2, "ab cd")
+    result = simulate(() => run_command(command))
+    power_loss()
+    if result.stdout != "" { check_refused(prepare(2, "ab xy"), "run 2 ") }
   })
 }
