@@ -27,6 +27,8 @@ None.
     run, and the next run is as before, every group has its own label back.
 14. The nightly job never publishes a label that it hasn't saved, or gives one out twice, unless my file
     is lost or older and the run's number matches it.
+15. However often the job is retried, or started twice, a night counts once, and its moves aren't lost.
+    It can repeat them until the next run is saved.
 
 ## Other rules
 A letter is an item, and a word is a group.

@@ -3,8 +3,8 @@ import cli
 import csv
 import error
 import io
-import json
-import regroup { Grouping, Options, Report, Tracker }
+import json { Json }
+import regroup { Grouping, Label, Options, Tracker }
 
 const options = Options {}
 
@@ -19,20 +19,25 @@ Arguments is cli.Cli { run as "RUN", rows as "ROWS" }
 data Row { item: Text, group: Int }
 Row is csv.Csv
 
+// What segments.json holds. It's all in one file, so that no crash can save a run without its
+// moves.
+data Saved {
+  tracker: Tracker<Text>,
+  // The last run's events and moves, as they're printed. It's none if they weren't saved.
+  changes: List<Text>? = none,
+}
+
+Saved is Json { is_saved = true }
+
+// What's published for a run.
+data Outcome { labels: Map<Int, Label>, changes: List<Text> }
+
 fn main() -> u8 {
+  // A label that's published but not saved could go to another group later.
+  claim before publish(_) { io.update returned _ }
+
   arguments = cli.read<Arguments>("nightly") catch e { return cli.report(e) }
-  today = read_groups(arguments.rows.path())
-  report = record(arguments.run, today)
-
-  for (label, group) in report.labels.map((group, label) => (label, group)).sorted() {
-    Console.print("group {group} has label {label}")
-  }
-
-  for event in report.events { Console.print("{event}") }
-  for move in report.moved {
-    Console.print("{move.item} moved from {move.from} to {move.to}")
-  }
-
+  publish(record(arguments.run, read_groups(arguments.rows.path())))
   0
 }
 
@@ -47,25 +52,65 @@ fn read_groups(path: Path) -> Grouping<Text, Int> {
   today
 }
 
-// Saves the run, or refuses it. Jobs take turns at `io.update`, so each sees what the last one
-// saved.
-fn record(run: Int, today: Grouping<Text, Int>) -> Report<Text, Int> {
-  var report: Report<Text, Int>? = none
+// Returns once the run is safely saved, by this job or an earlier one. Jobs take turns at
+// `io.update`, so each sees what the last one saved.
+fn record(run: Int, today: Grouping<Text, Int>) -> Outcome {
+  var outcome: Outcome? = none
   io.update("segments.json", file => {
-    var tracker = if file is some(saved) {
-      json.decode_saved<Tracker<Text>>(saved)
-    } else {
-      Tracker<Text>.new()
+    var saved = load(file)
+    if file is some(contents) and run == saved.tracker.lineage.run_count {
+      outcome = saved.repeat(today)
+      return contents
     }
 
-    next = tracker.lineage.run_count + 1
-    if run != next {
-      fail error.other("run {run} is out of turn: by what's saved, the next run is {next}")
-    }
-
-    report = tracker.advance(today, options)
-    json.encode(tracker).into_bytes()
+    outcome = saved.advance(run, today)
+    json.encode(saved).into_bytes()
   })
 
-  report else panic("an update that succeeds has called its function")
+  outcome else panic("an update that succeeds has called its function")
+}
+
+// A missing file has had no runs. One from an earlier version of this job has only a tracker.
+fn load(file: [u8]?) -> Saved {
+  contents = file else return Saved { tracker: Tracker.new() }
+  json.decode_saved<Saved>(contents) catch first {
+    tracker = json.decode_saved<Tracker<Text>>(contents) catch second {
+      fail error.other("segments.json isn't this job's file ({first}) or a tracker ({second})")
+    }
+
+    Saved { tracker }
+  }
+}
+
+fn Saved.advance(edit self, run: Int, today: Grouping<Text, Int>) -> Outcome {
+  next = @tracker.lineage.run_count + 1
+  if run != next {
+    fail error.other("run {run} is out of turn: by what's saved, the next run is {next}")
+  }
+
+  report = @tracker.advance(today, options)
+  changes = report.events.map(event => "{event}")
+    + report.moved.map(move => "{move.item} moved from {move.from} to {move.to}")
+  @changes = changes
+  Outcome { labels: report.labels, changes }
+}
+
+// Returns the last run's outcome again, under today's numbers.
+fn Saved.repeat(take self, today: Grouping<Text, Int>) -> Outcome {
+  run = @tracker.lineage.run_count
+
+  // This trial run is never saved. It's unchanged just if the groups are the last run's.
+  trial = @tracker.advance(today)
+  if not trial.is_unchanged() { fail error.other("run {run} was saved with other groups") }
+  changes = @changes
+    else fail error.other("run {run} can't be repeated: it was saved without its events and moves")
+  Outcome { labels: trial.labels, changes }
+}
+
+fn publish(outcome: Outcome) {
+  for (label, group) in outcome.labels.map((group, label) => (label, group)).sorted() {
+    Console.print("group {group} has label {label}")
+  }
+
+  for line in outcome.changes { Console.print(line) }
 }

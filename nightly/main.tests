@@ -28,7 +28,7 @@ fn saved_file() -> Text {
   read_file("segments.json") else panic("a run has been saved")
 }
 
-fn saved_tracker() -> Tracker<Text> { json.decode_saved<Tracker<Text>>(saved_file()) }
+fn saved_tracker() -> Tracker<Text> { json.decode_saved<Saved>(saved_file()).tracker }
 
 // The job has to say why, fail, publish nothing, and leave what's saved alone.
 fn check_refused(arguments: Str, reason: Str) {
@@ -57,6 +57,22 @@ test "it refuses rows that make no sense" with scenarios {
   with_job(() => {
     expect night(1, "ab").exit_code == 0
     check_refused(prepare(2, "ab bc"), "item b is in both group 0 and group 1")
+  })
+}
+
+test "it refuses a file that's cut short, or has more than it understands" with scenarios {
+  with_job(() => {
+    expect night(1, "ab").exit_code == 0
+    for whole in [saved_file(), json.encode(saved_tracker())] {
+      for damaged in [
+        whole[..0],
+        whole[..whole.size - 1],
+        whole.replace(`"label":1,`, `"label":1,"name":"loyal",`),
+      ] {
+        write_file("segments.json", damaged)
+        for run in [1, 2] { check_refused(prepare(run, "ab"), "segments.json isn't") }
+      }
+    }
   })
 }
 
