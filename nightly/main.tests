@@ -93,6 +93,17 @@ test "of twenty jobs that start a run together, each with its own new group, jus
   })
 }
 
+test "an empty night is refused, and retires no label" with scenarios {
+  with_job(() => {
+    expect night(1, "ab").exit_code == 0
+    check_refused(prepare(2, ""), "run 2 has no items")
+    write_file("blank.csv", "")
+    check_refused("2 blank.csv", "run 2 has no items")
+    expect night(2, "ab cd")
+      == published(["group 0 has label 1", "group 1 has label 2", "1 continued", "2 appeared"])
+  })
+}
+
 test "a lost file is noticed, and run 1 then starts afresh" with scenarios {
   with_job(() => {
     expect night(1, "ab").exit_code == 0 and night(2, "ab cd").exit_code == 0
