@@ -180,6 +180,7 @@ table Sketch | text: Str {
   split      | "ab cd ef"
   shrunk     | "ab cde"
   grown      | "ab cdef x"
+  empty      | ""
 }
 
 // How far a run is past the last one that's saved.
@@ -230,7 +231,7 @@ test "whatever runs it's given, a night counts once, in its turn, and can be rep
       }
 
       before = read_file("segments.json")
-      if run == nights.size + 1 {
+      if run == nights.size + 1 and today != :empty {
         if step is :unheard(_) {
           unheard_night(run, today.text)
         } else {
