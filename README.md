@@ -29,7 +29,8 @@ Tell the job which run it's doing, counting from 1, and give it a CSV file with 
 `group`, as in `out/main 12 tonight.csv`. Items are texts and groups are numbers. It keeps its history
 in segments.json, in the folder where it runs, and a missing file has had no runs. Set your options at
 the top of its source.
-- Given the next run, it saves, and then prints the labels in order, the events and the moves.
+- Given the next run and some items, it saves, and then prints the labels in order, the events and the
+  moves.
 - Given the last saved run again, with the same groups under any numbers, it repeats that run's labels,
   events and moves, using the numbers just given, and changes nothing.
 - It refuses anything else. It says why, exits with 1, prints no label and leaves the file alone.
@@ -38,8 +39,7 @@ So if it fails, or its output is lost, run it again. Do that before the next run
 run's moves are kept. A file that has only a tracker, as this job used to save, works for its next run,
 but can't repeat its last. From then on the tracker is in the file's `tracker` field.
 
-Jobs that start together on one machine take turns at the file. With no allowance, an empty night
-retires every label for good.
+Jobs that start together on one machine take turns at the file.
 
 **A lost or older file goes unnoticed if the run's number matches it,** and a published label may then
 go to another group. So take the number from your schedule, and never from the file.

@@ -88,6 +88,9 @@ fn Saved.advance(edit self, run: Int, today: Grouping<Text, Int>) -> Outcome {
     fail error.other("run {run} is out of turn: by what's saved, the next run is {next}")
   }
 
+  // The package would accept this, but it more likely means that the input was lost.
+  if today.group_of.is_empty() { fail error.other("run {run} has no items") }
+
   report = @tracker.advance(today, options)
   changes = report.events.map(event => "{event}")
     + report.moved.map(move => "{move.item} moved from {move.from} to {move.to}")
