@@ -98,3 +98,5 @@ A letter is an item, and a word is a group.
   rests contradict each other, its members or its links is refused, by the rules in README.md.
 - A saved file has no checksum. If an item's name is damaged, the file loads, and the next run says
   that the item left and joined.
+- The nightly job repeats a run as it was saved, even if its options have changed since. "The same
+  groups" means just the same items, with the same ones together.

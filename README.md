@@ -42,7 +42,11 @@ but can't repeat its last. From then on the tracker is in the file's `tracker` f
 Jobs that start together on one machine take turns at the file.
 
 **A lost or older file goes unnoticed if the run's number matches it,** and a published label may then
-go to another group. So take the number from your schedule, and never from the file.
+go to another group. So take the number from your schedule, and never from the file. Nor can the job
+tell that a night has only some of its rows.
+
+If you write a job of your own, keep these rules, since the package doesn't. It counts every call as a
+run, and accepts an empty one, which with no allowance retires every label for good.
 
 ## The calls
 
@@ -197,6 +201,9 @@ that a run never panics: its other indexes and sums are checked as it goes.
 - A record from any file is accepted if it keeps the rules under "Saved trackers", and refused if it
   doesn't. Turning a tracker into a record, or a record into a tracker, never panics.
 
+**The nightly job**
+- It only starts to print its report after its update of segments.json has succeeded.
+
 **Only tested,** mostly against a plain model:
 - Which group wins a contested label, which new label a group gets, and the default options.
 - That every group has its own label back after whole groups merge or go missing for one run.
@@ -210,6 +217,9 @@ that a run never panics: its other indexes and sums are checked as it goes.
 - `ancestors`, `descendants`, `successors` and `compare`.
 - That saving and loading as JSON or bytes go through that record, and that older files load. What's
   proved above about saved trackers relies on this.
+- What the nightly job saves, prints and refuses, and that a night counts once and keeps its moves,
+  through retries, jobs that start together, kills, power cuts and a failing disk. test/importer.sh
+  also runs a copy of it in a new project.
 - Other types of items and groups. A program that imports the package needn't prove any of its claims.
 
 ## Size
@@ -219,3 +229,4 @@ with the most for many small groups that all changed, and ten million took 11 to
 under 5 GB (bench/main.stet). The lineage keeps every label, rest and link, so it grows with the amount
 of change. Each resting label also keeps its members, and a run looks each of those up once. A run in
 which 200,000 labels return to a million items takes about as long as any other (test/million.stet).
+The nightly job took up to 42 seconds and 6.5 GB for ten million items that were all reshuffled.
