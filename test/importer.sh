@@ -80,3 +80,12 @@ if out/main 4 rows.csv || ! cmp later.json segments.json; then
   echo "the nightly job didn't refuse a file with an unknown field"
   exit 1
 fi
+
+# A million items, which all change sides on the second night. Its repeat is the same to the byte.
+rm segments.json
+seq 0 999999 | awk 'BEGIN { print "item,group" } { print "c" $1 "," $1 % 200000 }' > first.csv
+seq 0 999999 | awk 'BEGIN { print "item,group" } { print "c" $1 "," int($1 / 5) }' > second.csv
+out/main 1 first.csv > night.log
+out/main 2 second.csv > night.log
+test "$(grep -c ' moved from ' night.log)" -eq 1000000
+out/main 2 second.csv | cmp - night.log
