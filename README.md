@@ -83,9 +83,10 @@ as JSON or as bytes.
 **Labels.** A new group qualifies for an old label if the members that they share are at least half
 of the old group (`old_share`), and at least half of the new one (`new_share`). The largest overlap
 goes first. A tie goes to a group that no resting label could return to in this run, and then to the
-group whose most recent such label went missing earliest. After that it goes to the pair with the
-fewest other members, then to the older label, and then to the group whose least item is smaller. A
-group that inherits no label may take a resting one, and otherwise gets one that has never been used.
+group whose most recent such label went missing earliest. A resting label counts here even if another
+group then wins it. After that the tie goes to the pair with the fewest other members, then to the
+older label, and then to the group whose least item is smaller. A group that inherits no label may take
+a resting one, and otherwise gets one that has never been used.
 To let a group keep its label however much it grows, pass `Options { new_share: Share(0, 1) }`.
 
 **Rests.** A label that no group inherits rests, and remembers the members that it last had. It's
