@@ -31,10 +31,10 @@ fn saved_file() -> Text {
 fn saved_tracker() -> Tracker<Text> { json.decode_saved<Saved>(saved_file()).tracker }
 
 // The job has to say why, fail, publish nothing, and leave what's saved alone.
-fn check_refused(arguments: Str, reason: Str) {
+fn check_refused(arguments: Str, reason: Str, exit_code: Int = 1) {
   before = read_file("segments.json")
   result = run_command(arguments)
-  expect result.exit_code == 1 and result.stdout == ""
+  expect result.exit_code == exit_code and result.stdout == ""
   expect result.stderr.contains(reason)
   expect read_file("segments.json") == before
 }
@@ -57,6 +57,37 @@ test "it refuses rows that make no sense" with scenarios {
   with_job(() => {
     expect night(1, "ab").exit_code == 0
     check_refused(prepare(2, "ab bc"), "item b is in both group 0 and group 1")
+  })
+}
+
+fn run_first_night_of_names() {
+  write_file("first.csv", "item,group\nann,7\nbo,7\ncy,-3\n")
+  expect run_command("1 first.csv")
+    == published(["group 7 has label 1", "group -3 has label 2", "1 appeared", "2 appeared"])
+}
+
+test "it reads a byte order mark, CRLF, other columns in any order, and a repeated row"
+    with scenarios {
+  with_job(() => {
+    run_first_night_of_names()
+    write_file(
+      "second.csv",
+      "\u{feff}group,score,item\r\n5,0.1,cy\r\n0,0.9,bo\r\n0,0.8,ann\r\n0,0.8,ann\r\n",
+    )
+    expect run_command("2 second.csv")
+      == published(["group 0 has label 1", "group 5 has label 2", "1 continued", "2 continued"])
+  })
+}
+
+test "it exits with 1 for rows that it can't read, and with 2 for such arguments" with scenarios {
+  with_job(() => {
+    run_first_night_of_names()
+    write_file("no-group.csv", "item,group\nann,7\nbo,\n")
+    check_refused("2 no-group.csv", "group: is empty")
+    write_file("no-header.csv", "ann,7\nbo,7\n")
+    check_refused("2 no-header.csv", "item: there's no column with this name")
+    check_refused("2 missing.csv", "no such file")
+    check_refused("two first.csv", "RUN has to be an integer", exit_code: 2)
   })
 }
 

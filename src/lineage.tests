@@ -59,6 +59,15 @@ test "a label has no successors as of the run that retired it" {
   expect lineage.successors(Label(2), as_of_run: 2).is_empty()
 }
 
+test "a label can be followed as of a run before the first, or after the last" {
+  lineage = lineage_of(["abcde", "abc de"])
+  early = each(-5, 0)
+  expect numbers(lineage.descendants(Label(1), as_of_run: early)) == [2]
+  expect numbers(lineage.successors(Label(1), as_of_run: early)) == [1, 2]
+  expect lineage.descendants(Label(1), as_of_run: 99).is_empty()
+  expect numbers(lineage.successors(Label(1), as_of_run: 99)) == [1]
+}
+
 test "an unknown label can't be followed" {
   lineage = lineage_of(["ab"])
   expect lineage.ancestors(Label(0)) fails UnknownLabel { .. }

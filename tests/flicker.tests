@@ -42,6 +42,19 @@ test "if both groups have a resting label, the one whose label went missing earl
   expect story.lineage.status(Label(1)) == :resting
 }
 
+test "a group gives way for a resting label that it qualifies for, even if another then wins that" {
+  story = play("abcd ef / cdef / ab cd ef", 2)
+  expect story.run(2).labels["cdef"] == Label(2)
+  expect story.turnover(2) == "resting [1], returned [], retired []"
+  expect story.labels("ab cd ef") == [1, 3, 2]
+  expect story.turnover(3) == "resting [], returned [1], retired []"
+  expect "{story.run(3).events}" == "[2 split into 2, 3, 1 appeared]"
+  expect story.changes(3) == "moved [], carried [c 2>3, d 2>3]"
+  expect story.run(3).joined.map(member => member.item) == ["a", "b"]
+
+  expect play("abcd ef / cdef / ab cd ef", 0).labels("ab cd ef") == [3, 2, 4]
+}
+
 test "a larger overlap still wins, though the other group is left with no label of its own" {
   story = play("abcd efg / abcdefg / abc defg", 2)
   expect story.labels("abc defg") == [3, 1] and story.lineage.status(Label(2)) == :resting

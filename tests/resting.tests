@@ -19,6 +19,19 @@ test "two groups merge for a night and part again" {
   expect story.lineage.successors(Label(2), as_of_run: 1) == [Label(1), Label(2)]
 }
 
+test "a label can replace the one that replaced it" {
+  story = play("a / axy / a", 2)
+  expect "{story.run(2).events}" == "[1 was replaced by 2]"
+  expect story.turnover(2) == "resting [1], returned [], retired []"
+  expect "{story.run(3).events}" == "[2 was replaced by 1]"
+  expect story.turnover(3) == "resting [2], returned [1], retired []"
+  expect story.changes(3) == "moved [], carried [a 2>1]"
+  expect story.run(3).left.map(member => member.item) == ["x", "y"]
+  expect story.lineage.ancestors(Label(1)) == [Label(2)]
+  expect story.lineage.ancestors(Label(2)) == [Label(1)]
+  expect story.lineage.successors(Label(2), as_of_run: 2) == [Label(1)]
+}
+
 test "with no allowance, the group that parts again gets a new label" {
   story = play("abcd ef / abcdef / abcd ef", 0)
   expect story.turnover(2) == "resting [], returned [], retired [2]"

@@ -1,7 +1,7 @@
 // Plays a few runs from a sketch. A letter is an item, a word is a group, and "/" parts the runs.
 import bytes
 import json
-import regroup { Grouping, Lineage, Options, Report, Tracker }
+import regroup { Grouping, Lineage, Move, Options, Report, Tracker }
 
 // The report of each run, and the lineage after the last.
 pub data Story { reports: List<Report<Text, Text>>, lineage: Lineage }
@@ -54,4 +54,13 @@ pub fn Story.labels(self, words: Str) -> List<Int> {
 pub fn Story.turnover(self, number: Int) -> Text {
   report = @run(number)
   "resting {report.began_resting}, returned {report.returned}, retired {report.retired}"
+}
+
+// Writes each move as in "d 1>3".
+fn listed(moves: [Move<Text>]) -> Text {
+  moves.map(move => "{move.item} {move.from}>{move.to}").join(", ")
+}
+
+pub fn Story.changes(self, number: Int) -> Text {
+  "moved [{listed(@run(number).moved)}], carried [{listed(@run(number).carried)}]"
 }

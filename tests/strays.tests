@@ -1,18 +1,9 @@
 // Stories with a least link size. A letter is an item, a word is a group, and "/" parts the runs.
-import regroup { Grouping, Label, Move, Options }
+import regroup { Grouping, Label, Options, Share }
 import ./stories { Story, play_with }
 
 fn play(sketch: Str, least_link_size: Int, allowance: Int = 0) -> Story {
   play_with(sketch, List.filled(sketch.count("/") + 1, Options { allowance, least_link_size }))
-}
-
-// Writes each move as in "d 1>3".
-fn listed(moves: [Move<Text>]) -> Text {
-  moves.map(move => "{move.item} {move.from}>{move.to}").join(", ")
-}
-
-fn Story.changes(self, number: Int) -> Text {
-  "moved [{listed(@run(number).moved)}], carried [{listed(@run(number).carried)}]"
 }
 
 test "two strays in a group of newcomers have moved, and the group appeared" {
@@ -75,6 +66,23 @@ test "the links of earlier runs stay as they were recorded" {
   expect story.lineage.ancestors(Label(3)) == [Label(1), Label(2)]
 }
 
+test "with a link share of 0, every shared item makes a link, unless they're too few" {
+  sketch = "abc def ghi / adg beh cfi"
+  any_share = Options { link_share: Share(0, 1) }
+  all_nine = "a 1>4, b 1>5, c 1>6, d 2>4, e 2>5, f 2>6, g 3>4, h 3>5, i 3>6"
+  linked = play_with(sketch, List.filled(2, any_share))
+  expect linked.labels("adg beh cfi") == [4, 5, 6]
+  expect "{linked.run(2).events}"
+    == "[1 split into 4, 5, 6, 2 split into 4, 5, 6, 3 split into 4, 5, 6, "
+      + "1, 2, 3 merged into 4, 1, 2, 3 merged into 5, 1, 2, 3 merged into 6]"
+  expect linked.changes(2) == "moved [], carried [{all_nine}]"
+
+  too_few = play_with(sketch, List.filled(2, Options { ..any_share, least_link_size: 2 }))
+  expect "{too_few.run(2).events}"
+    == "[1 dissolved, 2 dissolved, 3 dissolved, 4 appeared, 5 appeared, 6 appeared]"
+  expect too_few.changes(2) == "moved [{all_nine}], carried []"
+}
+
 test "compare finds two strays among thousands" {
   yesterday = List.filled_by(3000, item => (item, item / 1000))
   today = List.filled_by(4000, item => (item, if item is 0 | 1000 { 3 } else { item / 1000 }))
@@ -102,4 +110,16 @@ test "nobody moves because others cost their group its label" {
   expect play("abc defg / abg cdef", 3).changes(2) == "moved [c 1>2, g 2>1], carried []"
   expect play(each("abc defg / abgxyz cdef", "abcxyz defg / abg cdef"), 3).changes(2)
     == "moved [c 1>2, g 2>3], carried [a 1>3, b 1>3]"
+}
+
+test "newcomers can hide a real change of sides, whatever the least link size" {
+  plain = play("ab cd / ac bd", 10)
+  expect "{plain.run(2).events}" == "[1 continued, 2 continued]"
+  expect plain.changes(2) == "moved [b 1>2, c 2>1], carried []"
+
+  hidden = play("ab cd / acxyz bdpqr", each(10, Int.max_value()))
+  expect hidden.labels("acxyz bdpqr") == [3, 4]
+  expect "{hidden.run(2).events}"
+    == "[1 split into 3, 4, 2 split into 3, 4, 1, 2 merged into 3, 1, 2 merged into 4]"
+  expect hidden.changes(2) == "moved [], carried [a 1>3, b 1>4, c 2>3, d 2>4]"
 }
