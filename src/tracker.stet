@@ -1,5 +1,5 @@
 // Carries labels from one run to the next.
-part lineage, matching, resting, saving, lemmas/lineage, lemmas/tracker
+part lineage, matching, resting, saving, tracing, lemmas/lineage, lemmas/tracker
 
 import bytes { Bytes }
 import json { Json }
