@@ -140,9 +140,9 @@ was *carried* if it went along a link, and otherwise it *moved*.
 Other damage isn't noticed, such as a lost member or link, or a wrong size on an earlier run's link.
 Nor are one label's rests compared with another's retirement, since the allowances aren't saved.
 
-Files from before there were rests still load, with their retired labels still retired. When you
-upgrade, `stet check` asks you to vouch for that, with a `stet accept` command that ends in
-`Tracker:same`.
+Every earlier version's files still load, and in those from before there were rests, the retired labels
+are still retired. When you upgrade, `stet check` may take a few minutes, and then ask you to vouch for
+that, with a `stet accept` command that has `Tracker:same`. The nightly job's also has `Saved:same`.
 
 ## What's proved
 

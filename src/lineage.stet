@@ -1,7 +1,7 @@
-// The history of every label that has been given out.
+// The history of every label that has been given out, and how a run adds to it.
 //
-// It's a part of tracker so that `record` and `restore` can be private. If another module could
-// call them, each importer would have to prove their `proved require`s again, for its own types.
+// It's a part of tracker so that `record` can be private. If another module could call it, each
+// importer would have to prove its `proved require` again, for its own types.
 part of tracker
 
 // In this run, `size` items were carried from one label to another by a split, a merge or a
@@ -273,131 +273,4 @@ fn add_links(edit lives: List<Life>, links: [Link]) {
     lives[Int(next.from) - 1].children.push(next)
     lives[Int(next.to) - 1].parents.push(next)
   }
-}
-
-// Every link, in the order of their runs.
-fn Lineage.links_by_run(self) -> List<Link> {
-  claim is_permutation(result, @links)
-  claim is_by_run(result)
-
-  var links = List<Link>()
-  for index, life in @lives {
-    invariant every link: Link {
-      links.count_of(link) == if 1 <= Int(link.from) <= index { @links.count_of(link) } else { 0 }
-    }
-
-    links.extend(life.children)
-  }
-
-  links.sort_by_int(link => link.run)
-  links
-}
-
-// How many items that run carried to the label at this index. A damaged file's sizes may not fit in
-// an Int together.
-fn Lineage.carried_in(self, index: Int, run: Int) -> i128 {
-  claim result == carried_to(@links, run, index + 1)
-
-  @lives[index].parents.sum(link => if link.run == run { i128(link.size) } else { 0 })
-}
-
-// How many it carried from that label.
-fn Lineage.carried_out(self, index: Int, run: Int) -> i128 {
-  claim result == carried_from(@links, run, index + 1)
-
-  @lives[index].children.sum(link => if link.run == run { i128(link.size) } else { 0 })
-}
-
-// Rebuilds a lineage from its lives, which have no links yet, and its links in the order of their
-// runs. Returns none if their runs don't fit together.
-fn Lineage.restore(run_count: Size, take lives: List<Life>, links: [Link]) -> Lineage? {
-  proved require holds_links(lives, [])
-  claim if result is some(restored) {
-    restored.run_count == run_count
-      and same_spans(restored.lives, old lives)
-      and restored.links == links
-  }
-
-  claim (result is not none)
-    == (run_count <= max_runs
-      and spans_fit(old lives, run_count)
-      and links_fit(links, old lives, run_count)
-      and is_by_run(links))
-
-  if run_count > max_runs or not allows_spans(lives, run_count) { return none }
-  if not allows_links(lives, run_count, links) { return none }
-  add_links(edit lives, links)
-  Lineage { run_count, lives, links: proof_only(links) }
-}
-
-// No tracker lives this long, and a damaged count near the type's limit would overflow later.
-pub const max_runs = 1 << 48
-
-fn allows_spans(lives: [Life], run_count: Size) -> Bool {
-  claim result == spans_fit(lives, run_count)
-
-  for index, life in lives {
-    earliest = if index == 0 { 1 } else { lives[index - 1].first_run }
-    if not earliest <= life.first_run <= run_count { return false }
-    if life.retired_in is some(run) and not life.first_run < run <= run_count { return false }
-    if not allows_rests(life, run_count) { return false }
-  }
-
-  true
-}
-
-// Whether each rest begins after a run in which the label was in use, and is over before it
-// retires.
-fn allows_rests(life: Life, run_count: Size) -> Bool {
-  claim result == rests_fit(life.rests, life.first_run, (life.retired_in else run_count + 1) - 1)
-
-  latest = if life.retired_in is some(run) { run - 1 } else { run_count }
-  for index, rest in life.rests {
-    in_use = if index == 0 {
-      life.first_run
-    } else {
-      life.rests[index - 1].returned_in else return false
-    }
-
-    if not in_use < rest.missing_in <= latest { return false }
-    if rest.returned_in is some(run) and not rest.missing_in < run <= latest { return false }
-  }
-
-  true
-}
-
-fn allows_links(lives: [Life], run_count: Size, links: [Link]) -> Bool {
-  proved require spans_fit(lives, run_count)
-  claim result == (links_fit(links, lives, run_count) and is_by_run(links))
-
-  var last_run = 1, seen = Set<(Int, Label, Label)>()
-  for at, link in links {
-    invariant last_run == if at == 0 { 1 } else { links[at - 1].run }
-    invariant links_fit(links[..at], lives, run_count) and is_by_run(links[..at])
-    invariant every it in links[..at] { seen.has((it.run, it.from, it.to)) }
-    invariant every key in seen {
-      any it in links[..at] { key == (it.run, it.from, it.to) }
-    }
-
-    if not last_run <= link.run <= run_count or not allows(lives, link) { return false }
-    if not seen.add((link.run, link.from, link.to)) { return false }
-    last_run = link.run
-  }
-
-  true
-}
-
-// Whether a run could have made this link. It never links two labels that both carry on through it.
-fn allows(lives: [Life], link: Link) -> Bool {
-  // As a `proved require`, this condition would leave importers claims to prove (test/importer.sh).
-  spec are_in_order = every life in lives { rests_fit(life.rests, life.first_run, Int.max_value()) }
-  claim if are_in_order { result == could_link(lives, link) }
-
-  if not (1 <= Int(link.from) <= lives.size and 1 <= Int(link.to) <= lives.size) { return false }
-  from = lives[Int(link.from) - 1]
-  to = lives[Int(link.to) - 1]
-  link.size >= 1
-    and from.includes(link.run - 1)
-    and to.includes(link.run)
-    and not (from.includes(link.run) and to.includes(link.run - 1))
 }

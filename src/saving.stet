@@ -1,4 +1,4 @@
-// How a Tracker is written, in JSON or in bytes.
+// How a Tracker is written, in JSON or in bytes. loading.stet reads it back.
 part of tracker
 
 // The count and each label's number are written out, so that a file that has lost an entry is
@@ -27,13 +27,6 @@ pub data SavedLabel<Item: Owned> {
 // If no label has ever rested, the JSON is just as those versions wrote it.
 pub SavedLabel<Item: Owned + Json> is Json { omits_defaults = true }
 
-// The label's life, without its links.
-fn SavedLabel.life(self) -> Life {
-  claim result == life_of(self)
-
-  Life { first_run: @first_run, retired_in: @retired_in, rests: @rests }
-}
-
 pub Tracker<Item: Key + Ordered + Owned + Copy> is StandIn {
   fn stand_in(self) -> Saved<Item> {
     claim is_saved_form(result, self)
@@ -58,38 +51,7 @@ pub Tracker<Item: Key + Ordered + Owned + Copy> is StandIn {
     claim never panics
     claim (result is not none) == (is_consistent(old saved) and old saved.run_count <= max_runs)
 
-    if saved.label_count != saved.labels.size { return none }
-    labels = try read_labels(saved.labels)
-    remembered = try read_remembered(saved.labels)
-    lives = saved.labels.map(entry => entry.life())
-    lineage = try Lineage.restore(saved.run_count, lives, saved.links)
-
-    for index, entry in saved.labels {
-      // The items that the last run carried to a label can't have gone anywhere since.
-      if lineage.carried_in(index, saved.run_count) > entry.members.size { return none }
-
-      // A resting label remembers all that were carried to it in its last run, or from it in the
-      // next.
-      run = lineage.lives[index].resting_since() else continue
-      if lineage.carried_in(index, run - 1) > entry.remembered.size { return none }
-      if lineage.carried_out(index, run) > entry.remembered.size { return none }
-    }
-
-    prove every index, entry in saved.labels {
-      entry.members.size == size_of(labels, Label(index + 1))
-    } by {
-      members_are_counted(entry.members, labels, Label(index + 1))
-    }
-
-    prove every index, entry in saved.labels {
-      has_group(lineage.lives[index]) == has_group(life_of(entry))
-        and is_resting(lineage.lives[index]) == is_resting(life_of(entry))
-        and missing_since(lineage.lives, Label(index + 1)) == went_missing(life_of(entry))
-    }
-
-    prove every label, members in remembered { members == saved.labels[Int(label) - 1].remembered }
-    prove remembered_apart(remembered, lineage.lives)
-    Tracker { labels, lineage, remembered }
+    read_tracker(saved)
   }
 }
 
@@ -114,19 +76,23 @@ pub spec fn is_consistent<Item: Key + Owned + Copy>(saved: Saved<Item>) -> Bool 
     and spans_fit(lives_of(saved.labels), saved.run_count)
     and links_fit(saved.links, lives_of(saved.labels), saved.run_count)
     and is_by_run(saved.links)
-    and every index, entry in saved.labels {
-      carried_to(saved.links, saved.run_count, index + 1) <= entry.members.size
-        and if is_resting(life_of(entry)) {
-          could_have_had(
-            saved.links,
-            went_missing(life_of(entry)),
-            index + 1,
-            entry.remembered.size,
-          )
-        } else {
-          true
-        }
-    }
+    and carried_fit(saved.labels, saved.links, saved.run_count)
+}
+
+// Whether each label has, or remembers, as many members as its last links carried.
+spec fn carried_fit<Item: Owned>(
+  entries: [SavedLabel<Item>],
+  links: [Link],
+  run_count: Int,
+) -> Bool {
+  every index, entry in entries {
+    carried_to(links, run_count, index + 1) <= entry.members.size
+      and if is_resting(life_of(entry)) {
+        could_have_had(links, went_missing(life_of(entry)), index + 1, entry.remembered.size)
+      } else {
+        true
+      }
+  }
 }
 
 // Whether the labels count up from 1, just those in use have members, and no item is given
@@ -191,6 +157,14 @@ spec fn lists_remembered<Item: Key + Owned + Copy>(
   every entry in entries { entry.remembered == (remembered.get(entry.label) else []) }
 }
 
+spec fn holds_remembered<Item: Key + Owned + Copy>(
+  remembered: Map<Label, List<Item>>,
+  entries: [SavedLabel<Item>],
+) -> Bool {
+  lists_remembered(entries, remembered)
+    and every label, members in remembered { 1 <= Int(label) <= entries.size and members.size >= 1 }
+}
+
 fn saved_labels<Item: Key + Owned + Copy>(
   lives: [Life],
   labels: Map<Item, Label>,
@@ -223,110 +197,20 @@ fn saved_labels<Item: Key + Owned + Copy>(
   entries
 }
 
-// Returns each item's label.
-fn read_labels<Item: Key + Owned + Copy>(entries: [SavedLabel<Item>]) -> Map<Item, Label>? {
-  claim (result is not none) == entries_fit(entries)
-  claim if result is some(labels) {
-    lists_members(entries, labels) and every index, entry in entries {
-      Int(entry.label) == index + 1 and has_group(life_of(entry)) == is_used(labels, entry.label)
-    }
-  }
+// Every link, in the order of their runs.
+fn Lineage.links_by_run(self) -> List<Link> {
+  claim is_permutation(result, @links)
+  claim is_by_run(result)
 
-  var labels = Map<Item, Label>()
-  for index, entry in entries {
-    invariant lists_members(entries[..index], labels)
-
-    if Int(entry.label) != index + 1 { return none }
-    if entry.members.is_empty() == (entry.life().status() == :in_use) { return none }
-    if not add_members(edit labels, entry.members, entry.label) { return none }
-  }
-
-  labels
-}
-
-// Gives each of the items this label. Returns false if one of them has a label already.
-fn add_members<Item: Key + Owned + Copy>(
-  edit labels: Map<Item, Label>,
-  members: [Item],
-  label: Label,
-) -> Bool {
-  claim result
-    == (members.all_distinct(item => item) and every item in members { not (old labels).has(item) })
-  claim if result {
-    (every item in members { labels.get(item) == label }) and every item: Item {
-      members.has(item) or labels.get(item) == (old labels).get(item)
-    }
-  }
-
-  for at, next in members {
-    invariant every item: Item {
-      members[..at].has(item) or labels.get(item) == (old labels).get(item)
+  var links = List<Link>()
+  for index, life in @lives {
+    invariant every link: Link {
+      links.count_of(link) == if 1 <= Int(link.from) <= index { @links.count_of(link) } else { 0 }
     }
 
-    if labels.put(next, label) is not none { return false }
+    links.extend(life.children)
   }
 
-  true
-}
-
-// Returns each resting label's last members.
-fn read_remembered<Item: Key + Owned + Copy>(
-  entries: [SavedLabel<Item>],
-) -> Map<Label, List<Item>>? {
-  proved require every index, entry in entries { Int(entry.label) == index + 1 }
-  claim (result is not none) == remembered_fit(entries)
-  claim if result is some(found) { holds_remembered(found, entries) }
-
-  var remembered = Map<Label, List<Item>>(), seen = Set<(Int, Item)>()
-  for index, entry in entries {
-    invariant every key: (Int, Item) {
-      seen.has(key) == any it in entries[..index] {
-        went_missing(life_of(it)) == key.0 and it.remembered.has(key.1)
-      }
-    }
-
-    since = entry.life().resting_since()
-    if entry.remembered.is_empty() != (since is none) { return none }
-    run = since else continue
-
-    // Labels that went missing together had their last members in the same run.
-    if not add_seen(edit seen, run, entry.remembered) { return none }
-    remembered[entry.label] = entry.remembered
-  }
-
-  remembered
-}
-
-spec fn holds_remembered<Item: Key + Owned + Copy>(
-  remembered: Map<Label, List<Item>>,
-  entries: [SavedLabel<Item>],
-) -> Bool {
-  lists_remembered(entries, remembered)
-    and every label, members in remembered { 1 <= Int(label) <= entries.size and members.size >= 1 }
-}
-
-// Adds each of the items with this run. Returns false if one of them is there already.
-fn add_seen<Item: Key + Owned + Copy>(
-  edit seen: Set<(Int, Item)>,
-  run: Int,
-  members: [Item],
-) -> Bool {
-  claim result
-    == (members.all_distinct(item => item)
-      and every item in members { not (old seen).has((run, item)) })
-  claim if result {
-    every key: (Int, Item) {
-      seen.has(key) == ((old seen).has(key) or (key.0 == run and members.has(key.1)))
-    }
-  }
-
-  for at, next in members {
-    invariant every key: (Int, Item) {
-      seen.has(key) == ((old seen).has(key) or (key.0 == run and members[..at].has(key.1)))
-    }
-
-    if not seen.add((run, next)) { return false }
-  }
-
-  true
+  links.sort_by_int(link => link.run)
+  links
 }

@@ -1,5 +1,6 @@
 // Carries labels from one run to the next.
-part lineage, matching, resting, saving, tracing, lemmas/lineage, lemmas/tracker
+part lineage, loading, matching, resting, saving, tracing
+part lemmas/lineage, lemmas/saving, lemmas/tracker
 
 import bytes { Bytes }
 import json { Json }
