@@ -124,19 +124,7 @@ fn Lineage.record(
 ) -> List<Label> {
   proved require could_follow(flows, @lives, highest) and lists_resting(resting, @lives)
   claim @label_count() == max((old self).label_count(), Int(highest))
-  claim @run_count == old @run_count + 1
-  claim every index, life in @lives {
-    if (old @lives).get(index) is some(earlier) {
-      goes_on(life, earlier, @run_count, flows_to(flows, index + 1), allowance)
-    } else {
-      begins_in(life, @run_count)
-    }
-  }
-
-  claim every link: Link {
-    @links.has(link) == ((old @links).has(link) or is_made_by(link, flows, @run_count))
-  }
-
+  claim gains_run(self, old self, flows, allowance)
   claim every number: Int {
     carried_to(@links, @run_count, number) <= inflow(flows, Label(number))
       and carried_from(@links, @run_count, number) <= outflow(flows, Label(number))

@@ -2,7 +2,7 @@
 import ./flows { Flow }
 import ./label { Label }
 import ./terms { is_rising }
-import ./tracker { Life, Link, Rest }
+import ./tracker { Life, Lineage, Link, Rest }
 
 // Whether the labels were given out in order, and each one's runs fit together.
 pub spec fn spans_fit(lives: [Life], run_count: Int) -> Bool {
@@ -75,6 +75,33 @@ pub spec fn goes_on(life: Life, earlier: Life, run: Size, is_held: Bool, allowan
 
 pub spec fn begins_in(life: Life, run: Int) -> Bool {
   life.first_run == run and life.retired_in is none and life.rests.size == 0
+}
+
+// Whether each earlier label goes on by `goes_on`, and the others begin in this run.
+pub spec fn all_go_on(
+  lives: [Life],
+  earlier: [Life],
+  flows: [Flow],
+  run: Size,
+  allowance: Int,
+) -> Bool {
+  lives.size >= earlier.size and every index, life in lives {
+    if index < earlier.size {
+      goes_on(life, earlier[index], run, flows_to(flows, index + 1), allowance)
+    } else {
+      begins_in(life, run)
+    }
+  }
+}
+
+// Whether the lineage is the earlier one, with one more run that had these flows.
+pub spec fn gains_run(lineage: Lineage, earlier: Lineage, flows: [Flow], allowance: Int) -> Bool {
+  lineage.run_count == earlier.run_count + 1
+    and all_go_on(lineage.lives, earlier.lives, flows, lineage.run_count, allowance)
+    and every link: Link {
+      lineage.links.has(link)
+        == (earlier.links.has(link) or is_made_by(link, flows, lineage.run_count))
+    }
 }
 
 // Whether a run could have made each link, and none is there twice.

@@ -41,12 +41,7 @@ fn choose_labels<Item: Key + Ordered + Owned + Copy, Group: Key + Owned + Copy>(
     every number in Int(first_unused)..Int(label) { is_used(result, Label(number)) }
   }
 
-  claim every item, group in today {
-    if before.get(item) is some(label) and qualifies(before, today, label, group, options) {
-      is_used(before, result[group]) or is_used(result, label)
-    }
-  }
-
+  claim passes_if_free(result, before, today, options)
   claim every label, _ in offered {
     every group, given in result {
       if qualifies_again(remembered[label], today, group, options) {

@@ -57,6 +57,40 @@ pub spec fn may_return<Item: Key + Ordered + Owned + Copy, Group: Key + Owned + 
     and qualifies_again(members, today, group, options)
 }
 
+// Whether each group's label is brand new, or else passes or returns to it with the required
+// shares.
+spec fn are_earned<Item: Key + Ordered + Owned + Copy, Group: Key + Owned + Copy>(
+  labels: Map<Group, Label>,
+  tracker: Tracker<Item>,
+  today: Map<Item, Group>,
+  options: Options,
+) -> Bool {
+  every group, label in labels {
+    if is_used(tracker.labels, label) {
+      qualifies(tracker.labels, today, label, group, options)
+    } else {
+      Int(label) > tracker.lineage.lives.size or may_return(tracker, today, label, group, options)
+    }
+  }
+}
+
+// Whether each group that a resting label may return to has an old label, unless another group took
+// that one.
+spec fn returns_if_free<Item: Key + Ordered + Owned + Copy, Group: Key + Owned + Copy>(
+  labels: Map<Group, Label>,
+  tracker: Tracker<Item>,
+  today: Map<Item, Group>,
+  options: Options,
+) -> Bool {
+  every label, _ in tracker.remembered {
+    every group, given in labels {
+      if may_return(tracker, today, label, group, options) {
+        Int(given) <= tracker.lineage.lives.size or is_used(labels, label)
+      }
+    }
+  }
+}
+
 // A resting label's last members. Any other label has none.
 pub spec fn last_members<Item: Key + Ordered + Owned + Copy>(
   tracker: Tracker<Item>,

@@ -58,6 +58,21 @@ pub spec fn qualifies_again<Item: Key + Owned + Copy, Group: Key + Owned + Copy>
     and shared * options.new_share.whole >= size_of(today, group) * options.new_share.part
 }
 
+// Whether each group that qualifies for a label of the last run has one of those, unless another
+// group took that label.
+pub spec fn passes_if_free<Item: Key + Owned + Copy, Group: Key + Owned + Copy>(
+  labels: Map<Group, Label>,
+  before: Map<Item, Label>,
+  today: Map<Item, Group>,
+  options: Options,
+) -> Bool {
+  every item, group in today {
+    if before.get(item) is some(label) and qualifies(before, today, label, group, options) {
+      labels.get(group) is some(given) and (is_used(before, given) or is_used(labels, label))
+    }
+  }
+}
+
 // Whether these are just the items that have this label, once each.
 pub spec fn are_members<Item: Key + Owned + Copy>(
   members: [Item],

@@ -8,18 +8,18 @@ import ./flows { Flow, find_flows, flows_show_use, inflow_is_size, outflow_is_wi
 import ./grouping { Grouping }
 import ./label { Label, label_of }
 import ./lineage_terms {
-  begins_in, carried_from, carried_to, could_follow, could_have_had, could_link, flows_from,
-  flows_to, goes_on, has_distinct_routes, has_group, has_no_repeats, holds_links, is_by_run,
-  is_made_by, is_resting, links_fit, lists_absent, lists_resting, missed_by, rests_fit, same_spans,
-  spans_fit, was_in_use, went_missing,
+  all_go_on, gains_run, carried_from, carried_to, could_follow, could_have_had, could_link,
+  flows_from, flows_to, goes_on, has_distinct_routes, has_group, has_no_repeats, holds_links,
+  is_by_run, is_made_by, is_resting, links_fit, lists_absent, lists_resting, missed_by, rests_fit,
+  same_spans, spans_fit, was_in_use, went_missing,
 }
 import ./options { Options }
 import ./report { Report, make_report }
 import ./tally { sizes, tally }
 import ./terms {
   accounts_for, are_members, has_right_kind, inflow, is_one_to_one, is_rising, is_used,
-  lists_changes, lists_difference, lists_events, outflow, qualifies, qualifies_again,
-  really_changed, shared_by, size_of,
+  lists_changes, lists_difference, lists_events, outflow, passes_if_free, qualifies,
+  qualifies_again, really_changed, shared_by, size_of,
 }
 
 pub type Tracker<Item: Key + Ordered + Owned + Copy> {
@@ -72,32 +72,15 @@ pub fn Tracker.advance<Item: Key + Ordered + Owned + Copy, Group: Key + Owned + 
   claim is_one_to_one(result.labels)
 
   // A label is brand new, or it passes or returns to a group that has the required shares.
-  claim every group, label in result.labels {
-    if is_used(before, label) {
-      qualifies(before, today.group_of, label, group, options)
-    } else {
-      Int(label) > used or may_return(old self, today.group_of, label, group, options)
-    }
-  }
+  claim are_earned(result.labels, old self, today.group_of, options)
 
   // A group that qualifies for a label of the last run only gets a new or a resting one if another
   // group took that label.
-  claim every item, group in today.group_of {
-    if before.get(item) is some(label)
-        and qualifies(before, today.group_of, label, group, options) {
-      is_used(before, result.labels[group]) or is_used(result.labels, label)
-    }
-  }
+  claim passes_if_free(result.labels, before, today.group_of, options)
 
   // A group that a resting label may return to only gets a new one if another group took that
   // label.
-  claim every label, _ in rested {
-    every group, given in result.labels {
-      if may_return(old self, today.group_of, label, group, options) {
-        Int(given) <= used or is_used(result.labels, label)
-      }
-    }
-  }
+  claim returns_if_free(result.labels, old self, today.group_of, options)
 
   // A label that was neither in use nor resting is brand new, so a retired one can't come back.
   claim @lineage.label_count() >= used
@@ -125,25 +108,10 @@ pub fn Tracker.advance<Item: Key + Ordered + Owned + Copy, Group: Key + Owned + 
   claim lists_events(result.events, result.flows)
 
   // The lineage gains this run's new labels, rests, returns, retirements and links, and nothing
-  // else changes.
-  claim @lineage.run_count == old @lineage.run_count + 1
-  claim every index, life in @lineage.lives {
-    if (old @lineage.lives).get(index) is some(earlier) {
-      goes_on(
-        life,
-        earlier,
-        @lineage.run_count,
-        is_used(@labels, Label(index + 1)),
-        options.allowance,
-      )
-    } else {
-      begins_in(life, @lineage.run_count)
-    }
-  }
-
-  claim every link: Link {
-    @lineage.links.has(link)
-      == ((old @lineage).links.has(link) or is_made_by(link, result.flows, @lineage.run_count))
+  // else changes. It goes by the flows, which lead to just the labels in use.
+  claim gains_run(@lineage, old @lineage, result.flows, options.allowance)
+  claim every label: Label {
+    flows_to(result.flows, Int(label)) == is_used(@labels, label)
   }
 
   // A resting label remembers just the members that it last had.
@@ -178,34 +146,15 @@ fn Tracker.choose<Item: Key + Ordered + Owned + Copy, Group: Key + Owned + Copy>
   spec used = @lineage.label_count()
   claim every group: Group { result.has(group) == is_used(today, group) }
   claim is_one_to_one(result)
-  claim every group, label in result {
-    if is_used(@labels, label) {
-      qualifies(@labels, today, label, group, options)
-    } else {
-      Int(label) > used or may_return(self, today, label, group, options)
-    }
-  }
-
+  claim are_earned(result, self, today, options)
+  claim passes_if_free(result, @labels, today, options)
+  claim returns_if_free(result, self, today, options)
   claim every _, label in result {
     Int(label) > used or is_used(@labels, label) or @remembered.has(label)
   }
 
   claim every _, label in result {
     every number in used + 1..Int(label) { is_used(result, Label(number)) }
-  }
-
-  claim every item, group in today {
-    if @labels.get(item) is some(label) and qualifies(@labels, today, label, group, options) {
-      is_used(@labels, result[group]) or is_used(result, label)
-    }
-  }
-
-  claim every label, _ in @remembered {
-    every group, given in result {
-      if may_return(self, today, label, group, options) {
-        Int(given) <= used or is_used(result, label)
-      }
-    }
   }
 
   offered = @offered(options.allowance)
@@ -241,27 +190,8 @@ fn Tracker.record(
   proved require could_be_next(self, after, highest) and accounts_for(flows, @labels, after)
   proved require every flow in flows { has_right_kind(flow, @labels, after, options) }
   claim identical(@labels, old after)
-  claim @lineage.label_count() >= (old @lineage).label_count()
-  claim @lineage.run_count == old @lineage.run_count + 1
-  claim every index, life in @lineage.lives {
-    if (old @lineage.lives).get(index) is some(earlier) {
-      goes_on(
-        life,
-        earlier,
-        @lineage.run_count,
-        is_used(@labels, Label(index + 1)),
-        options.allowance,
-      )
-    } else {
-      begins_in(life, @lineage.run_count)
-    }
-  }
-
-  claim every link: Link {
-    @lineage.links.has(link)
-      == ((old @lineage).links.has(link) or is_made_by(link, flows, @lineage.run_count))
-  }
-
+  claim gains_run(@lineage, old @lineage, flows, options.allowance)
+  claim every label: Label { flows_to(flows, Int(label)) == is_used(@labels, label) }
   claim remembers_last(@remembered, old @remembered, before)
   claim lists_turnover(result.0, result.1, result.2, old self, self)
 

@@ -1,22 +1,6 @@
 // Steps in the proof that a run leaves a lineage's rests and links fitting together.
 part of tracker
 
-spec fn all_go_on(
-  lives: [Life],
-  earlier: [Life],
-  flows: [Flow],
-  run: Size,
-  allowance: Int,
-) -> Bool {
-  lives.size >= earlier.size and every index, life in lives {
-    if index < earlier.size {
-      goes_on(life, earlier[index], run, flows_to(flows, index + 1), allowance)
-    } else {
-      begins_in(life, run)
-    }
-  }
-}
-
 proof fn spans_still_fit(lives: [Life], earlier: [Life], flows: [Flow], run: Size, allowance: Int) {
   require run >= 1, spans_fit(earlier, run - 1), all_go_on(lives, earlier, flows, run, allowance)
   claim spans_fit(lives, run)
