@@ -114,30 +114,19 @@ pub fn Lineage.status(self, label: Label) -> Status? { (try @life(label)).status
 fn Lineage.runs_missed(self, label: Label) -> Int { @lives[Int(label) - 1].runs_missed(@run_count) }
 
 // Adds a run, after which labels up to `highest` have been given out. `resting` has the labels
-// that were resting before it. Returns those and the ones that lost their groups, in order.
+// that were resting before it.
 fn Lineage.record(
   edit self,
   highest: Label,
   flows: [Flow],
   resting: [Label],
   allowance: Int,
-) -> List<Label> {
+) -> Turnover {
   proved require could_follow(flows, @lives, highest) and lists_resting(resting, @lives)
   claim @label_count() == max((old self).label_count(), Int(highest))
   claim gains_run(self, old self, flows, allowance)
-  claim every number: Int {
-    carried_to(@links, @run_count, number) <= inflow(flows, Label(number))
-      and carried_from(@links, @run_count, number) <= outflow(flows, Label(number))
-  }
-
-  claim every run in 0..@run_count {
-    every number: Int {
-      carried_to(@links, run, number) == carried_to(old @links, run, number)
-        and carried_from(@links, run, number) == carried_from(old @links, run, number)
-    }
-  }
-
-  claim lists_absent(result, flows, resting)
+  claim adds_carried(@links, old @links, flows, @run_count)
+  claim lists_status_changes(result, @lives, old @lives)
 
   spec earlier = @lives
   @run_count += 1
@@ -157,7 +146,26 @@ fn Lineage.record(
 
   proof earlier_runs_keep_sizes(@links, links, @run_count)
   @links = proof_only(@links + links)
-  absent
+  @turnover(absent)
+}
+
+// Divides up the labels that missed the last run or the one before, by what became of them.
+fn Lineage.turnover(self, absent: [Label]) -> Turnover {
+  proved require is_rising(absent) and every label in absent { 1 <= Int(label) <= @lives.size }
+  claim is_rising(result.began_resting) and is_rising(result.returned) and is_rising(result.retired)
+  claim every label: Label {
+    result.began_resting.has(label)
+        == (absent.has(label) and missed_by(@lives[Int(label) - 1], @run_count) == 1)
+      and result.returned.has(label) == (absent.has(label) and has_group(@lives[Int(label) - 1]))
+      and result.retired.has(label)
+        == (absent.has(label) and @lives[Int(label) - 1].retired_in is not none)
+  }
+
+  Turnover {
+    began_resting: absent.filter(label => @runs_missed(label) == 1),
+    returned: absent.filter(label => @status(label) == :in_use),
+    retired: absent.filter(label => @status(label) == :retired),
+  }
 }
 
 // Adds the run to the life of each label that missed it or the one before, and returns those labels

@@ -1,7 +1,8 @@
 // The terms that the claims about the lineage are written in. The package's code uses none of them.
 import ./flows { Flow }
 import ./label { Label }
-import ./terms { is_rising }
+import ./report { Turnover }
+import ./terms { inflow, is_rising, outflow }
 import ./tracker { Life, Lineage, Link, Rest }
 
 // Whether the labels were given out in order, and each one's runs fit together.
@@ -139,6 +140,21 @@ pub spec fn carried_from(links: [Link], run: Int, number: Int) -> Int {
   links.sum(link => if link.run == run and Int(link.from) == number { link.size } else { 0 })
 }
 
+// Whether this run's links carry no more items than its flows, and earlier runs' carry what they
+// did.
+pub spec fn adds_carried(links: [Link], earlier: [Link], flows: [Flow], run_count: Int) -> Bool {
+  (every number: Int {
+    carried_to(links, run_count, number) <= inflow(flows, Label(number))
+      and carried_from(links, run_count, number) <= outflow(flows, Label(number))
+  })
+    and every run in 0..run_count {
+      every number: Int {
+        carried_to(links, run, number) == carried_to(earlier, run, number)
+          and carried_from(links, run, number) == carried_from(earlier, run, number)
+      }
+    }
+}
+
 // Whether a label that went missing in this run could have had this many members before it.
 pub spec fn could_have_had(links: [Link], run: Int, number: Int, size: Int) -> Bool {
   carried_to(links, run - 1, number) <= size and carried_from(links, run, number) <= size
@@ -177,6 +193,26 @@ pub spec fn lists_absent(labels: [Label], flows: [Flow], resting: [Label]) -> Bo
     labels.has(label)
       == (resting.has(label) or (flows_from(flows, Int(label)) and not flows_to(flows, Int(label))))
   }
+}
+
+// Whether these are just the labels whose status differs from their earlier one, each list in
+// order.
+pub spec fn lists_status_changes(turnover: Turnover, lives: [Life], earlier: [Life]) -> Bool {
+  is_rising(turnover.began_resting)
+    and is_rising(turnover.returned)
+    and is_rising(turnover.retired)
+    and every label: Label {
+      if earlier.get(Int(label) - 1) is some(was) and lives.get(Int(label) - 1) is some(life) {
+        turnover.began_resting.has(label) == (has_group(was) and is_resting(life))
+          and turnover.returned.has(label) == (is_resting(was) and has_group(life))
+          and turnover.retired.has(label)
+            == (was.retired_in is none and life.retired_in is not none)
+      } else {
+        not (turnover.began_resting.has(label)
+          or turnover.returned.has(label)
+          or turnover.retired.has(label))
+      }
+    }
 }
 
 pub spec fn has_distinct_routes(flows: [Flow]) -> Bool {

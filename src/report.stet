@@ -28,6 +28,9 @@ pub data Report<Item: Owned, Group: Key + Owned> {
   retired: List<Label> = [],
 }
 
+// The labels whose status a run changed, as its Report lists them.
+pub data Turnover { began_resting: List<Label>, returned: List<Label>, retired: List<Label> }
+
 // Whether the groups are the same as in the last run, apart from their names. A rest may still have
 // run out.
 pub fn Report.is_unchanged(self) -> Bool { @flows.all(flow => flow.kind == :stayed) }
@@ -38,8 +41,13 @@ pub fn make_report<Item: Key + Ordered + Owned + Copy, Group: Key + Owned>(
   after: Map<Item, Label>,
   take labels: Map<Group, Label>,
   take flows: List<Flow>,
+  take turnover: Turnover,
 ) -> Report<Item, Group> {
   claim identical(result.labels, old labels) and result.flows == old flows
+  claim result.began_resting == old turnover.began_resting
+    and result.returned == old turnover.returned
+    and result.retired == old turnover.retired
+
   claim really_changed(result.moved, before, after)
     and really_changed(result.carried, before, after)
 
@@ -52,7 +60,9 @@ pub fn make_report<Item: Key + Ordered + Owned + Copy, Group: Key + Owned>(
   // This comes first, so that its maps are freed before the lists grow.
   events = find_events(flows)
   (moved, carried, joined) = changes_and_arrivals(before, after, flows)
-  Report { labels, events, flows, moved, carried, joined, left: departures(before, after) }
+  left = departures(before, after)
+  Turnover { began_resting, returned, retired } = take turnover
+  Report { labels, events, flows, moved, carried, joined, left, began_resting, returned, retired }
 }
 
 // Returns the items that moved, were carried and joined. It finds them all in one pass, since

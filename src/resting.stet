@@ -1,6 +1,34 @@
 // The members that resting labels remember, and the terms for the claims about them.
 part of tracker
 
+// Forgets the members of the labels that no longer rest, and adds those of the ones that began to.
+fn update_remembered<Item: Key + Owned + Copy>(
+  edit remembered: Map<Label, List<Item>>,
+  before: Map<Item, Label>,
+  lineage: Lineage,
+  began_resting: [Label],
+) {
+  proved require every label in began_resting {
+    is_used(before, label) and not remembered.has(label)
+  }
+
+  claim remembers_last(remembered, old remembered, before)
+  claim every label in began_resting {
+    remembered.get(label) is some(members) and members.size >= 1
+  }
+
+  claim every label: Label {
+    remembered.has(label)
+      == (began_resting.has(label)
+        or ((old remembered).has(label)
+          and lineage.lives.get(Int(label) - 1) is some(life)
+          and is_resting(life)))
+  }
+
+  remembered.retain((label, _) => lineage.status(label) == :resting)
+  remember(edit remembered, before, began_resting)
+}
+
 // Adds the members that these labels had.
 fn remember<Item: Key + Owned + Copy>(
   edit remembered: Map<Label, List<Item>>,

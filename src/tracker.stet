@@ -10,11 +10,11 @@ import ./label { Label, label_of }
 import ./lineage_terms {
   all_go_on, gains_run, carried_from, carried_to, could_follow, could_have_had, could_link,
   flows_from, flows_to, goes_on, has_distinct_routes, has_group, has_no_repeats, holds_links,
-  is_by_run, is_made_by, is_resting, links_fit, lists_absent, lists_resting, missed_by, rests_fit,
-  same_spans, spans_fit, was_in_use, went_missing,
+  is_by_run, is_made_by, is_resting, links_fit, lists_absent, lists_resting, lists_status_changes,
+  adds_carried, missed_by, rests_fit, same_spans, spans_fit, was_in_use, went_missing,
 }
 import ./options { Options }
-import ./report { Report, make_report }
+import ./report { Report, Turnover, make_report }
 import ./tally { sizes, tally }
 import ./terms {
   accounts_for, are_members, has_right_kind, inflow, is_one_to_one, is_rising, is_used,
@@ -124,16 +124,14 @@ pub fn Tracker.advance<Item: Key + Ordered + Owned + Copy, Group: Key + Owned + 
   after = relabeled(today.group_of, labels)
   flows = find_flows(@labels, after, options)
   highest = highest_label(labels)
-  prove every _, label in labels { is_used(after, label) }
-  prove every _, label in after { is_used(labels, label) }
-  prove every number in used + 1..=Int(highest) { is_used(labels, Label(number)) }
-  prove could_be_next(self, after, highest)
+  proof run_could_follow(self, today.group_of, labels, after, flows, highest, options)
 
-  var report = make_report(@labels, after, labels, flows)
-  (began_resting, returned, retired) = @record(after, report.flows, highest, options)
-  report.began_resting = began_resting
-  report.returned = returned
-  report.retired = retired
+  turnover = @lineage.record(highest, flows, @remembered.keys(), options.allowance)
+  update_remembered(edit @remembered, @labels, @lineage, turnover.began_resting)
+  proof run_keeps_claims(old self, @lineage, @remembered, after, flows, highest, options.allowance)
+
+  report = make_report(@labels, after, labels, flows, turnover)
+  @labels = after
   report
 }
 
@@ -149,10 +147,6 @@ fn Tracker.choose<Item: Key + Ordered + Owned + Copy, Group: Key + Owned + Copy>
   claim are_earned(result, self, today, options)
   claim passes_if_free(result, @labels, today, options)
   claim returns_if_free(result, self, today, options)
-  claim every _, label in result {
-    Int(label) > used or is_used(@labels, label) or @remembered.has(label)
-  }
-
   claim every _, label in result {
     every number in used + 1..Int(label) { is_used(result, Label(number)) }
   }
@@ -176,85 +170,6 @@ fn Tracker.offered(self, allowance: Int) -> Map<Label, Int> {
   }
 
   offered
-}
-
-// Makes `after` the last run. Returns the labels that began to rest, returned and were retired.
-fn Tracker.record(
-  edit self,
-  take after: Map<Item, Label>,
-  flows: [Flow],
-  highest: Label,
-  options: Options,
-) -> (List<Label>, List<Label>, List<Label>) {
-  spec before = old @labels
-  proved require could_be_next(self, after, highest) and accounts_for(flows, @labels, after)
-  proved require every flow in flows { has_right_kind(flow, @labels, after, options) }
-  claim identical(@labels, old after)
-  claim gains_run(@lineage, old @lineage, flows, options.allowance)
-  claim every label: Label { flows_to(flows, Int(label)) == is_used(@labels, label) }
-  claim remembers_last(@remembered, old @remembered, before)
-  claim lists_turnover(result.0, result.1, result.2, old self, self)
-
-  spec earlier = self
-  prove every label: Label {
-    flows_from(flows, Int(label)) == is_used(@labels, label)
-      and flows_to(flows, Int(label)) == is_used(after, label)
-  } by {
-    flows_show_use(flows, @labels, after, label)
-  }
-
-  proof flows_follow(self, after, flows, highest, options)
-  absent = @lineage.record(highest, flows, @remembered.keys(), options.allowance)
-  spec lives = @lineage.lives
-  prove statuses_follow(lives, earlier.lineage.lives, @labels, after, @lineage.run_count) by {
-    statuses_go_on(
-      lives, earlier.lineage.lives, @labels, after, flows, @lineage.run_count, options.allowance,
-    )
-  }
-
-  began_resting = absent.filter(label => @lineage.runs_missed(label) == 1)
-  returned = absent.filter(label => @lineage.status(label) == :in_use)
-  retired = absent.filter(label => @lineage.status(label) == :retired)
-  prove is_rising(began_resting) and is_rising(returned) and is_rising(retired)
-  prove every label: Label {
-    began_resting.has(label) == (is_used(@labels, label) and is_resting(lives[Int(label) - 1]))
-  }
-
-  @remembered.retain((label, _) => @lineage.status(label) == :resting)
-  prove every label: Label {
-    @remembered.get(label)
-      == if earlier.remembered.has(label) and is_resting(lives[Int(label) - 1]) {
-        earlier.remembered.get(label)
-      } else {
-        none
-      }
-  }
-
-  remember(edit @remembered, @labels, began_resting)
-  prove every label: Label {
-    @remembered.has(label) == (1 <= Int(label) <= lives.size and is_resting(lives[Int(label) - 1]))
-  }
-
-  prove remembers_last(@remembered, earlier.remembered, @labels)
-  prove remembers_resting(@remembered, lives)
-  proof still_apart(earlier, @remembered, lives, after)
-  prove every label, members in @remembered {
-    could_have_had(@lineage.links, missing_since(lives, label), Int(label), members.size)
-  } by {
-    if not earlier.remembered.has(label) {
-      members_are_counted(members, @labels, label)
-      outflow_is_within_size(flows, @labels, after, label)
-    }
-  }
-
-  prove every index, _ in lives {
-    carried_to(@lineage.links, @lineage.run_count, index + 1) <= size_of(after, Label(index + 1))
-  } by {
-    inflow_is_size(flows, @labels, after, Label(index + 1))
-  }
-
-  @labels = after
-  (began_resting, returned, retired)
 }
 
 fn highest_label<Group: Key + Owned + Copy>(labels: Map<Group, Label>) -> Label {
