@@ -7,21 +7,22 @@ part of tracker
 // An old group and a new one that have members in common.
 data Overlap<Group: Owned> { label: Label, group: Group, shared: Int, old_size: Int, new_size: Int }
 
+// A resting label that may return in this run: the members that it last had, and the run that it
+// went missing in.
+data Offer<Item: Owned> { members: [Item], missing_in: Int }
+
 // Returns a label for each of today's groups. One that inherits none from the last run may take one
-// of the resting labels that are `offered`, each with the run that it went missing in. Failing that
-// it gets an unused label, counting up from `first_unused`.
+// of the resting labels that are `offered`. Failing that it gets an unused label, counting up from
+// `first_unused`.
 fn choose_labels<Item: Key + Ordered + Owned + Copy, Group: Key + Owned + Copy>(
   before: Map<Item, Label>,
-  remembered: Map<Label, List<Item>>,
-  offered: Map<Label, Int>,
+  offered: Map<Label, Offer<Item>>,
   today: Map<Item, Group>,
   first_unused: Label,
   options: Options,
 ) -> Map<Group, Label> {
   proved require every _, label in before { label < first_unused }
-  proved require every label, _ in offered {
-    label < first_unused and remembered.has(label) and not is_used(before, label)
-  }
+  proved require every label, _ in offered { label < first_unused and not is_used(before, label) }
 
   claim every group: Group { result.has(group) == is_used(today, group) }
 
@@ -29,7 +30,7 @@ fn choose_labels<Item: Key + Ordered + Owned + Copy, Group: Key + Owned + Copy>(
   claim every group, label in result {
     label >= first_unused
       or qualifies(before, today, label, group, options)
-      or (offered.has(label) and qualifies_again(remembered[label], today, group, options))
+      or (offered.has(label) and qualifies_again(offered[label].members, today, group, options))
   }
 
   claim every _, label in result {
@@ -42,9 +43,9 @@ fn choose_labels<Item: Key + Ordered + Owned + Copy, Group: Key + Owned + Copy>(
   }
 
   claim passes_if_free(result, before, today, options)
-  claim every label, _ in offered {
+  claim every label, offer in offered {
     every group, given in result {
-      if qualifies_again(remembered[label], today, group, options) {
+      if qualifies_again(offer.members, today, group, options) {
         given < first_unused or is_used(result, label)
       }
     }
@@ -52,10 +53,12 @@ fn choose_labels<Item: Key + Ordered + Owned + Copy, Group: Key + Owned + Copy>(
 
   least = least_members(today)
   new_sizes = sizes(today)
-  returns = claimants(remembered, offered, today, new_sizes, least, options)
-  latest_rest = latest_rests(returns, offered)
+  resting_candidates = candidates_for_resting(offered, today, new_sizes, least, options)
+  latest_rest = latest_rests(resting_candidates, offered)
+  current_candidates = candidates_for_current(before, today, new_sizes, least, latest_rest, options)
+
   var labels = Map<Group, Label>()
-  pass_labels(edit labels, heirs(before, today, new_sizes, least, latest_rest, options))
+  pass_labels(edit labels, current_candidates)
   spec inherited = labels
   prove every group, label in inherited {
     qualifies(before, today, label, group, options) and is_used(before, label) and least.has(group)
@@ -67,17 +70,17 @@ fn choose_labels<Item: Key + Ordered + Owned + Copy, Group: Key + Owned + Copy>(
     }
   }
 
-  pass_labels(edit labels, returns)
+  pass_labels(edit labels, resting_candidates)
   spec passed = labels
   prove every group, label in passed {
     least.has(group)
       and (inherited.get(group) == label
-        or (offered.has(label) and qualifies_again(remembered[label], today, group, options)))
+        or (offered.has(label) and qualifies_again(offered[label].members, today, group, options)))
   }
 
-  prove every label, _ in offered {
+  prove every label, offer in offered {
     every group, _ in least {
-      if qualifies_again(remembered[label], today, group, options) {
+      if qualifies_again(offer.members, today, group, options) {
         passed.has(group) or is_used(passed, label)
       }
     }
@@ -103,8 +106,11 @@ fn choose_labels<Item: Key + Ordered + Owned + Copy, Group: Key + Owned + Copy>(
   labels
 }
 
+// What a group with no resting label has for its latest rest. Runs count from 1, so it sorts first.
+const no_resting_label = 0
+
 // Returns the groups that qualify for the last run's labels, best first.
-fn heirs<Item: Key + Ordered + Owned + Copy, Group: Key + Owned + Copy>(
+fn candidates_for_current<Item: Key + Ordered + Owned + Copy, Group: Key + Owned + Copy>(
   before: Map<Item, Label>,
   today: Map<Item, Group>,
   new_sizes: Map<Group, Int>,
@@ -131,7 +137,7 @@ fn heirs<Item: Key + Ordered + Owned + Copy, Group: Key + Owned + Copy>(
   candidates.sort_by(
     it => (
       -it.shared,
-      latest_rest.get(it.group) else 0,
+      latest_rest.get(it.group) else no_resting_label,
       it.old_size + it.new_size,
       it.label,
       least[it.group],
@@ -141,68 +147,73 @@ fn heirs<Item: Key + Ordered + Owned + Copy, Group: Key + Owned + Copy>(
 }
 
 // Returns the groups that qualify for the resting labels that are offered, best first.
-fn claimants<Item: Key + Ordered + Owned + Copy, Group: Key + Owned + Copy>(
-  remembered: Map<Label, List<Item>>,
-  offered: Map<Label, Int>,
+fn candidates_for_resting<Item: Key + Ordered + Owned + Copy, Group: Key + Owned + Copy>(
+  offered: Map<Label, Offer<Item>>,
   today: Map<Item, Group>,
   new_sizes: Map<Group, Int>,
   least: Map<Group, Item>,
   options: Options,
 ) -> List<Overlap<Group>> {
   proved require every group, size in new_sizes { size == size_of(today, group) }
-  proved require every label, _ in offered { remembered.has(label) }
   claim every it in result {
     offered.has(it.label)
       and is_used(today, it.group)
-      and qualifies_again(remembered[it.label], today, it.group, options)
+      and qualifies_again(offered[it.label].members, today, it.group, options)
   }
 
-  claim every label, _ in offered {
+  claim every label, offer in offered {
     every group: Group {
-      if qualifies_again(remembered[label], today, group, options) {
+      if qualifies_again(offer.members, today, group, options) {
         any it in result { it.group == group and it.label == label }
       }
     }
   }
 
   var found = List<Overlap<Group>>()
-  for next, _ in offered {
+  for next, next_offer in offered {
     invariant every it in found {
       offered.has(it.label)
         and is_used(today, it.group)
-        and is_overlap(it, remembered[it.label], today)
+        and is_overlap(it, offered[it.label].members, today)
     }
 
-    invariant every label, _ in offered {
+    invariant every label, offer in offered {
       every group: Group {
-        if not _rest.has(label) and qualifies_again(remembered[label], today, group, options) {
+        if not _rest.has(label) and qualifies_again(offer.members, today, group, options) {
           any it in found { it.group == group and it.label == label }
         }
       }
     }
 
-    found.append(remembered_overlaps(next, remembered[next], today, new_sizes))
+    found.append(remembered_overlaps(next, next_offer.members, today, new_sizes))
   }
 
   var candidates = found.filter(it => may_inherit(it, options))
 
   // Several labels may remember the same members. The one that they had last went missing last.
   candidates.sort_by(
-    it => (-it.shared, it.old_size + it.new_size, -offered[it.label], it.label, least[it.group])
+    it => (
+      -it.shared,
+      it.old_size + it.new_size,
+      -offered[it.label].missing_in,
+      it.label,
+      least[it.group],
+    )
   )
   candidates
 }
 
 // For each group that a resting label may return to, the latest run in which such a label went
 // missing.
-fn latest_rests<Group: Key + Owned + Copy>(
-  returns: [Overlap<Group>],
-  offered: Map<Label, Int>,
+fn latest_rests<Item: Owned, Group: Key + Owned + Copy>(
+  resting_candidates: [Overlap<Group>],
+  offered: Map<Label, Offer<Item>>,
 ) -> Map<Group, Int> {
   var latest = Map<Group, Int>()
-  for it in returns {
-    edit run = latest.get_or_insert(it.group, 0)
-    run = max(run, offered[it.label])
+  for it in resting_candidates {
+    missing_in = offered[it.label].missing_in
+    edit run = latest.get_or_insert(it.group, missing_in)
+    run = max(run, missing_in)
   }
 
   latest

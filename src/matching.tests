@@ -3,7 +3,7 @@ import ./sketch { groups, labeled }
 
 // The labels of today's groups, in the order that they're written. New labels start at 10.
 fn chosen(before: Str, today: Str, options: Options = Options {}) -> List<Int> {
-  labels = choose_labels(labeled(before), Map(), Map(), groups(today), Label(10), options)
+  labels = choose_labels(labeled(before), Map(), groups(today), Label(10), options)
   List.filled_by(labels.size, group => Int(labels[group]))
 }
 

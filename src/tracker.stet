@@ -151,22 +151,28 @@ fn Tracker.choose<Item: Key + Ordered + Owned + Copy, Group: Key + Owned + Copy>
     every number in used + 1..Int(label) { is_used(result, Label(number)) }
   }
 
-  offered = @offered(options.allowance)
-  choose_labels(@labels, @remembered, offered, today, Label(@lineage.label_count() + 1), options)
+  first_unused = Label(@lineage.label_count() + 1)
+  choose_labels(@labels, @offered(options.allowance), today, first_unused, options)
 }
 
-// Returns the resting labels that may still return, each with the run that it went missing in.
-fn Tracker.offered(self, allowance: Int) -> Map<Label, Int> {
+// Returns the resting labels that may still return.
+fn Tracker.offered(self, allowance: Int) -> Map<Label, Offer<Item>> {
   claim every label: Label {
     result.has(label)
       == (@remembered.has(label)
         and missed_by(@lineage.lives[Int(label) - 1], @lineage.run_count) <= allowance)
   }
 
-  var offered = Map<Label, Int>()
-  for label, _ in @remembered {
-    missed = @lineage.runs_missed(label)
-    if missed <= allowance { offered[label] = @lineage.run_count + 1 - missed }
+  claim every label, offer in result {
+    offer.members == @remembered[label] and offer.missing_in == missing_since(@lineage.lives, label)
+  }
+
+  var offered = Map<Label, Offer<Item>>()
+  for label, members in @remembered {
+    if @lineage.runs_missed(label) > allowance { continue }
+    missing_in = @lineage.lives[Int(label) - 1].resting_since()
+      else panic("only a resting label remembers members")
+    offered[label] = Offer { members, missing_in }
   }
 
   offered
