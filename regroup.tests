@@ -1,6 +1,4 @@
-import ./src/sketch { groups }
-
-fn grouped(sketch: Str) -> Grouping<Char, Int> { Grouping.of_map(groups(sketch)) }
+import ./src/sketch { grouped }
 
 test "renumbering is no change" {
   Comparison { old_labels, report } = compare(grouped("abc de"), grouped("ed bca"))

@@ -5,16 +5,14 @@ import server/scenarios {
   CommandResult, check_concurrent, power_loss, read_file, remove_file, run_command, start_command,
   write_file,
 }
+import /src/sketch { grouped, grouped_by_word, letters }
 
 fn with_job(scene: fn()) { scenarios.run(main, autostart: false, scene) }
 
 // Writes the night's rows, and returns the job's arguments.
 fn prepare(run: Int, sketch: Str) -> Text {
   var rows = "item,group\n"
-  for group, word in sketch.words().list() {
-    for item in word.chars { rows.add("{item},{group}\n") }
-  }
-
+  for letter in letters(sketch) { rows.add("{letter.item},{letter.position}\n") }
   name = "run{run}-{sketch.replace(" ", "-")}.csv"
   write_file(name, rows)
   "{run} {name}"
@@ -227,8 +225,8 @@ type Step =
 // What a job has to publish for `today`, if just these nights have counted.
 fn expected(nights: [Sketch], today: Sketch) -> CommandResult {
   var tracker = Tracker<Char>.new()
-  for earlier in nights { _ = tracker.advance(earlier.grouping(), options) }
-  report = tracker.advance(today.grouping(), options)
+  for earlier in nights { _ = tracker.advance(grouped(earlier.text), options) }
+  report = tracker.advance(grouped(today.text), options)
   published(
     report.labels.entry_list()
         .sorted_by(it => it.value)
@@ -238,10 +236,9 @@ fn expected(nights: [Sketch], today: Sketch) -> CommandResult {
   )
 }
 
-fn Sketch.groups(self) -> Set<Text> { Set.of(@text.words().map(word => "{word}")) }
-
-fn Sketch.grouping(self) -> Grouping<Char, Int> {
-  Grouping.of_lists<Char>(@text.words().map(word => word.char_list()))
+// Whether the two have the same groups, under any numbers.
+fn Sketch.has_groups_of(self, other: Sketch) -> Bool {
+  grouped_by_word(@text).group_of == grouped_by_word(other.text).group_of
 }
 
 test "whatever runs it's given, a night counts once, in its turn, and can be repeated" (
@@ -271,7 +268,7 @@ test "whatever runs it's given, a night counts once, in its turn, and can be rep
 
         nights.push(today)
         older_files.push(before)
-      } else if run == nights.size and nights.last()?.groups() == today.groups() {
+      } else if run == nights.size and nights.last() is some(last) and today.has_groups_of(last) {
         expect night(run, today.text) == expected(nights[..run - 1], today)
         expect read_file("segments.json") == before
       } else {

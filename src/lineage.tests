@@ -1,9 +1,8 @@
-import ./grouping { Grouping }
-import ./sketch { groups }
+import ./sketch { grouped }
 
 fn lineage_of(nights: [Str]) -> Lineage {
   var tracker = Tracker<Char>.new()
-  for night in nights { _ = tracker.advance(Grouping.of_map(groups(night))) }
+  for night in nights { _ = tracker.advance(grouped(night)) }
   tracker.lineage
 }
 

@@ -1,7 +1,7 @@
-import ./sketch { groups }
+import ./sketch { grouped }
 
 fn run(edit tracker: Tracker<Char>, night: Str, allowance: Int) -> Report<Char, Int> {
-  tracker.advance(Grouping.of_map(groups(night)), Options { allowance })
+  tracker.advance(grouped(night), Options { allowance })
 }
 
 test "a label rests, with its last members, until it has missed more runs than the allowance" {

@@ -2,7 +2,8 @@ import bytes
 import codec
 import json
 import random
-import regroup { Grouping, Label, Life, Link, Options, Tracker }
+import regroup { Label, Life, Link, Options, Tracker }
+import /src/sketch { grouped_by_word }
 import ./histories { flickering_nights, grouping, random_nights, random_options }
 
 test "a tracker that's saved and loaded each night acts like one that never was" (seed: u32) {
@@ -40,8 +41,8 @@ const saved =
 
 test "the saved form stays as it is" {
   var tracker = Tracker<Text>.new()
-  _ = tracker.advance(Grouping.of_lists<Text>([["a", "b"], ["c"]]))
-  _ = tracker.advance(Grouping.of_lists<Text>([["a", "b", "c"]]))
+  _ = tracker.advance(grouped_by_word("ab c"))
+  _ = tracker.advance(grouped_by_word("abc"))
   expect json.encode(tracker) == saved
 }
 
@@ -59,8 +60,8 @@ test "a retired label stays retired after a load, whatever the allowance" {
   merge = Link { run: 2, from: Label(2), to: Label(1), size: 1 }
   expect tracker.labels == Map.of_pairs([("a", Label(1)), ("b", Label(1)), ("c", Label(1))])
   expect tracker.lineage.life(Label(2)) == Life { first_run: 1, retired_in: 2, children: [merge] }
-  today = Grouping.of_lists<Text>([["a", "b"], ["c"]])
-  expect tracker.advance(today, Options { allowance: each(0, 100) }).labels[1] == Label(3)
+  today = grouped_by_word("ab c")
+  expect tracker.advance(today, Options { allowance: each(0, 100) }).labels["c"] == Label(3)
 }
 
 test "a file that contradicts itself is refused" {
@@ -96,9 +97,9 @@ const longer =
 
 test "an earlier run's link can be larger than its label is now" {
   var tracker = Tracker<Text>.new()
-  _ = tracker.advance(Grouping.of_lists<Text>([["a", "b", "c", "d"], ["x"]]))
-  _ = tracker.advance(Grouping.of_lists<Text>([["a", "b"], ["x"], ["c", "d"]]))
-  _ = tracker.advance(Grouping.of_lists<Text>([["a", "b"], ["x"], ["c"]]))
+  _ = tracker.advance(grouped_by_word("abcd x"))
+  _ = tracker.advance(grouped_by_word("ab x cd"))
+  _ = tracker.advance(grouped_by_word("ab x c"))
   expect json.encode(tracker) == longer
   expect json.decode<Tracker<Text>>(longer).lineage.lives == tracker.lineage.lives
 }
@@ -156,8 +157,7 @@ const rested = `{"run_count":6,"label_count":5,"labels":[`
 test "the saved form of rests stays as it is" {
   var tracker = Tracker<Text>.new()
   for night in ["abc de x y z", "abcde y z", "abcde y z", "abc de y", "abcde", "abcde"] {
-    groups = night.words().map(word => word.char_list().map(item => "{item}"))
-    _ = tracker.advance(Grouping.of_lists<Text>(groups), Options { allowance: 3 })
+    _ = tracker.advance(grouped_by_word(night), Options { allowance: 3 })
   }
 
   expect json.encode(tracker) == rested

@@ -1,7 +1,8 @@
 // Plays a few runs from a sketch. A letter is an item, a word is a group, and "/" parts the runs.
 import bytes
 import json
-import regroup { Grouping, Lineage, Move, Options, Report, Tracker }
+import regroup { Lineage, Move, Options, Report, Tracker }
+import /src/sketch { grouped_by_word }
 
 // The report of each run, and the lineage after the last.
 pub data Story { reports: List<Report<Text, Text>>, lineage: Lineage }
@@ -27,12 +28,7 @@ pub fn play_with(sketch: Str, options: [Options]) -> Story {
 fn play_keeping(sketch: Str, options: [Options], keeping: Keeping) -> Story {
   var tracker = Tracker<Text>.new(), reports = List<Report<Text, Text>>()
   for index, night in sketch.split('/').list() {
-    var today = Grouping<Text, Text>.new()
-    for word in night.words() {
-      for item in word.chars { today.add("{item}", word) }
-    }
-
-    reports.push(tracker.advance(today, options[index]))
+    reports.push(tracker.advance(grouped_by_word(night), options[index]))
     match keeping {
       :in_memory => {}
       :as_json => tracker = json.decode_saved<Tracker<Text>>(json.encode(tracker))
