@@ -7,7 +7,7 @@ import ./stories { play, play_with }
 
 test "equal groups that merge for a night get their own labels back" {
   parted = each("ab cd", "ab cdx")
-  story = play("cd / ab cd / abcd / {parted}", 2)
+  story = play("cd / ab cd / abcd / {parted}", Options { allowance: 2 })
   expect story.run(3).labels["abcd"] == Label(1)
   expect story.labels(parted) == [2, 1]
   expect story.turnover(4) == "resting [], returned [2], retired []"
@@ -17,25 +17,25 @@ test "equal groups that merge for a night get their own labels back" {
 
 test "with no allowance, the tie goes to the closer match or the least item" {
   parted = each("ab cd", "ab cdx")
-  expect play("cd / ab cd / abcd / {parted}", 0).labels(parted) == [1, 3]
+  expect play("cd / ab cd / abcd / {parted}", Options { allowance: 0 }).labels(parted) == [1, 3]
 }
 
 test "equal groups get their labels back after a longer merge, within the allowance" {
   sketch = "cd / ab cd / abcd / abcd / ab cd"
-  expect play(sketch, 2).labels("ab cd") == [2, 1]
+  expect play(sketch, Options { allowance: 2 }).labels("ab cd") == [2, 1]
 
-  late = play(sketch, 1)
+  late = play(sketch, Options { allowance: 1 })
   expect late.run(4).retired == [Label(2)] and late.labels("ab cd") == [1, 3]
 }
 
 test "a resting label only settles a tie if it could return to the group in that run" {
   lowered = [5, 5, 5, 5, 1].map(allowance => Options { allowance })
   expect play_with("cd / ab cd / abcd / abcd / ab cd", lowered).labels("ab cd") == [1, 3]
-  expect play("cd / abxyz cd / abcd / ab cd", 5).labels("ab cd") == [1, 3]
+  expect play("cd / abxyz cd / abcd / ab cd", Options { allowance: 5 }).labels("ab cd") == [1, 3]
 }
 
 test "if both groups have a resting label, the one whose label went missing earlier goes first" {
-  story = play("def / d / de / abc def / abcdef / abc def", 7)
+  story = play("def / d / de / abc def / abcdef / abc def", Options { allowance: 7 })
   expect story.run(4).labels["def"] == Label(2) and story.run(4).labels["abc"] == Label(3)
   expect story.labels("abc def") == [3, 2]
   expect story.turnover(6) == "resting [], returned [3], retired []"
@@ -43,7 +43,7 @@ test "if both groups have a resting label, the one whose label went missing earl
 }
 
 test "a group gives way for a resting label that it qualifies for, even if another then wins that" {
-  story = play("abcd ef / cdef / ab cd ef", 2)
+  story = play("abcd ef / cdef / ab cd ef", Options { allowance: 2 })
   expect story.run(2).labels["cdef"] == Label(2)
   expect story.turnover(2) == "resting [1], returned [], retired []"
   expect story.labels("ab cd ef") == [1, 3, 2]
@@ -52,16 +52,16 @@ test "a group gives way for a resting label that it qualifies for, even if anoth
   expect story.changes(3) == "moved [], carried [c 2>3, d 2>3]"
   expect story.run(3).joined.map(member => member.item) == ["a", "b"]
 
-  expect play("abcd ef / cdef / ab cd ef", 0).labels("ab cd ef") == [3, 2, 4]
+  expect play("abcd ef / cdef / ab cd ef", Options { allowance: 0 }).labels("ab cd ef") == [3, 2, 4]
 }
 
 test "a larger overlap still wins, though the other group is left with no label of its own" {
-  story = play("abcd efg / abcdefg / abc defg", 2)
+  story = play("abcd efg / abcdefg / abc defg", Options { allowance: 2 })
   expect story.labels("abc defg") == [3, 1] and story.lineage.status(Label(2)) == :resting
 }
 
 test "a group that misses a night gets its own label back, and not an older one" {
-  story = play("abcdef / ab / abcd / abcdef / / abcdef", 7)
+  story = play("abcdef / ab / abcd / abcdef / / abcdef", Options { allowance: 7 })
   expect story.run(4).labels["abcdef"] == Label(2)
   expect story.labels("abcdef") == [2]
   expect story.turnover(6) == "resting [], returned [2], retired []"
@@ -69,12 +69,12 @@ test "a group that misses a night gets its own label back, and not an older one"
 }
 
 test "a larger overlap or a closer match beats a label that went missing more recently" {
-  expect play("abcdef / ab / abcd / / abcdef", 7).labels("abcdef") == [1]
-  expect play("ab cdx / cdx / / abcd", 7).labels("abcd") == [1]
+  expect play("abcdef / ab / abcd / / abcdef", Options { allowance: 7 }).labels("abcdef") == [1]
+  expect play("ab cdx / cdx / / abcd", Options { allowance: 7 }).labels("abcd") == [1]
 }
 
 test "of labels that went missing together, the older returns" {
-  expect play("ab cd / / abcd", 7).labels("abcd") == [1]
+  expect play("ab cd / / abcd", Options { allowance: 7 }).labels("abcd") == [1]
 }
 
 test "after any history of a few items, a flicker changes no label" (seed: u32) {

@@ -3,7 +3,7 @@ import regroup { Label, Options, Rest, Share }
 import ./stories { play, play_with }
 
 test "two groups merge for a night and part again" {
-  story = play("abcd ef / abcdef / abcd ef", 1)
+  story = play("abcd ef / abcdef / abcd ef", Options { allowance: 1 })
   expect "{story.run(2).events}" == "[1, 2 merged into 1]"
   expect story.turnover(2) == "resting [2], returned [], retired []"
   expect story.labels("abcd ef") == [1, 2]
@@ -20,7 +20,7 @@ test "two groups merge for a night and part again" {
 }
 
 test "a label can replace the one that replaced it" {
-  story = play("a / axy / a", 2)
+  story = play("a / axy / a", Options { allowance: 2 })
   expect "{story.run(2).events}" == "[1 was replaced by 2]"
   expect story.turnover(2) == "resting [1], returned [], retired []"
   expect "{story.run(3).events}" == "[2 was replaced by 1]"
@@ -33,14 +33,16 @@ test "a label can replace the one that replaced it" {
 }
 
 test "with no allowance, the group that parts again gets a new label" {
-  story = play("abcd ef / abcdef / abcd ef", 0)
+  story = play("abcd ef / abcdef / abcd ef", Options { allowance: 0 })
   expect story.turnover(2) == "resting [], returned [], retired [2]"
   expect story.labels("ef") == [3]
 }
 
 test "a group dissolves, and comes back at the end of its allowance" {
-  expect play("ab cd / ab / ab", 2).lineage.successors(Label(2), as_of_run: 1).is_empty()
-  story = play("ab cd / ab / ab / ab cd", 2)
+  expect play("ab cd / ab / ab", Options { allowance: 2 }).lineage
+    .successors(Label(2), as_of_run: 1)
+    .is_empty()
+  story = play("ab cd / ab / ab / ab cd", Options { allowance: 2 })
   expect "{story.run(2).events}" == "[1 continued, 2 dissolved]"
   expect story.turnover(2) == "resting [2], returned [], retired []"
   expect story.run(3).is_unchanged() and story.turnover(3) == "resting [], returned [], retired []"
@@ -62,38 +64,38 @@ test "once a rest has run out, no allowance brings the label back" {
 }
 
 test "after an empty night, a group needs both shares to get a label back" {
-  story = play("abcd ef / / abx cy ef", 1)
+  story = play("abcd ef / / abx cy ef", Options { allowance: 1 })
   expect story.turnover(2) == "resting [1, 2], returned [], retired []"
   expect story.labels("abx ef cy") == [1, 2, 3]
 
-  diluted = play("abcd ef / / abxyz ef", 1)
+  diluted = play("abcd ef / / abxyz ef", Options { allowance: 1 })
   expect diluted.labels("abxyz ef") == [3, 2]
   expect diluted.turnover(3) == "resting [], returned [2], retired [1]"
 }
 
 test "remembered members count even if they're in no group today" {
-  expect play("abcde / / ab", 1).labels("ab") == [2]
+  expect play("abcde / / ab", Options { allowance: 1 }).labels("ab") == [2]
 }
 
 test "the last run's labels are passed on first" {
-  story = play("abc de / abcde / cde", 3)
+  story = play("abc de / abcde / cde", Options { allowance: 3 })
   expect story.labels("cde") == [1] and story.lineage.status(Label(2)) == :resting
 }
 
 test "ties between resting labels go to the most recently missing, and then as other ties do" {
-  merged = play("ab cd / / abcd", 3)
+  merged = play("ab cd / / abcd", Options { allowance: 3 })
   expect merged.labels("abcd") == [1] and merged.lineage.status(Label(2)) == :resting
 
-  split = play("abcd / / cd ab", 3)
+  split = play("abcd / / cd ab", Options { allowance: 3 })
   expect split.labels("ab cd") == [1, 2] and split.lineage.life(Label(2))?.first_run == 3
 
-  expect play("ab cd / ab / / abcd", 3).labels("abcd") == [1]
-  expect play("ab cd / cd / / abcd", 3).labels("abcd") == [2]
+  expect play("ab cd / ab / / abcd", Options { allowance: 3 }).labels("abcd") == [1]
+  expect play("ab cd / cd / / abcd", Options { allowance: 3 }).labels("abcd") == [2]
 }
 
 test "an item can be remembered by several labels" {
-  expect play("ab / abcde / / ab", 3).labels("ab") == [1]
-  expect play("ab / abcde / / abcde", 3).labels("abcde") == [2]
+  expect play("ab / abcde / / ab", Options { allowance: 3 }).labels("ab") == [1]
+  expect play("ab / abcde / / abcde", Options { allowance: 3 }).labels("abcde") == [2]
 }
 
 test "a lower allowance ends a rest before the label can return" {
@@ -108,8 +110,9 @@ test "a return goes by its own run's shares" {
 }
 
 test "a label that rests again remembers only its latest members" {
-  story = play("ab / / bc / / cd", 1)
-  expect story.labels("cd") == [1] and play("ab / / bc / / ax", 1).labels("ax") == [2]
+  story = play("ab / / bc / / cd", Options { allowance: 1 })
+  expect story.labels("cd") == [1]
+    and play("ab / / bc / / ax", Options { allowance: 1 }).labels("ax") == [2]
 
   life = story.lineage.life(Label(1)) else panic("it was given out")
   expect life.rests

@@ -9,8 +9,9 @@ pub data Story { reports: List<Report<Text, Text>>, lineage: Lineage }
 
 type Keeping = in_memory | as_json | as_bytes
 
-pub fn play(sketch: Str, allowance: Int) -> Story {
-  play_with(sketch, List.filled(sketch.count("/") + 1, Options { allowance }))
+// Every run has the same options.
+pub fn play(sketch: Str, options: Options) -> Story {
+  play_with(sketch, List.filled(sketch.count("/") + 1, options))
 }
 
 // Each run has its own options. The story has to be the same however the tracker is kept.
