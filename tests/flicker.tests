@@ -60,23 +60,6 @@ test "a larger overlap still wins, though the other group is left with no label 
   expect story.labels("abc defg") == [3, 1] and story.lineage.status(Label(2)) == :resting
 }
 
-test "a group that misses a night gets its own label back, and not an older one" {
-  story = play("abcdef / ab / abcd / abcdef / / abcdef", Options { allowance: 7 })
-  expect story.run(4).labels["abcdef"] == Label(2)
-  expect story.labels("abcdef") == [2]
-  expect story.turnover(6) == "resting [], returned [2], retired []"
-  expect story.lineage.status(Label(1)) == :resting
-}
-
-test "a larger overlap or a closer match beats a label that went missing more recently" {
-  expect play("abcdef / ab / abcd / / abcdef", Options { allowance: 7 }).labels("abcdef") == [1]
-  expect play("ab cdx / cdx / / abcd", Options { allowance: 7 }).labels("abcd") == [1]
-}
-
-test "of labels that went missing together, the older returns" {
-  expect play("ab cd / / abcd", Options { allowance: 7 }).labels("abcd") == [1]
-}
-
 test "after any history of a few items, a flicker changes no label" (seed: u32) {
   var rng = random.new(seed)
   check_flickers(tied_nights(edit rng), edit rng)

@@ -83,7 +83,7 @@ test "the last run's labels are passed on first" {
 }
 
 test "ties between resting labels go to the most recently missing, and then as other ties do" {
-  merged = play("ab cd / / abcd", Options { allowance: 3 })
+  merged = play("ab cd / / abcd", Options { allowance: each(3, 7) })
   expect merged.labels("abcd") == [1] and merged.lineage.status(Label(2)) == :resting
 
   split = play("abcd / / cd ab", Options { allowance: 3 })
@@ -91,6 +91,19 @@ test "ties between resting labels go to the most recently missing, and then as o
 
   expect play("ab cd / ab / / abcd", Options { allowance: 3 }).labels("abcd") == [1]
   expect play("ab cd / cd / / abcd", Options { allowance: 3 }).labels("abcd") == [2]
+}
+
+test "a group that misses a night gets its own label back, and not an older one" {
+  story = play("abcdef / ab / abcd / abcdef / / abcdef", Options { allowance: 7 })
+  expect story.run(4).labels["abcdef"] == Label(2)
+  expect story.labels("abcdef") == [2]
+  expect story.turnover(6) == "resting [], returned [2], retired []"
+  expect story.lineage.status(Label(1)) == :resting
+}
+
+test "a larger overlap or a closer match beats a label that went missing more recently" {
+  expect play("abcdef / ab / abcd / / abcdef", Options { allowance: 7 }).labels("abcdef") == [1]
+  expect play("ab cdx / cdx / / abcd", Options { allowance: 7 }).labels("abcd") == [1]
 }
 
 test "an item can be remembered by several labels" {
