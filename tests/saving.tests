@@ -64,6 +64,23 @@ test "a retired label stays retired after a load, whatever the allowance" {
   expect tracker.advance(today, Options { allowance: each(0, 100) }).labels["c"] == Label(3)
 }
 
+// The file, with its one `good` part replaced.
+fn damaged(file: Str, good: Str, bad: Str) -> Text {
+  expect file.count(good) == 1
+  file.replace(good, bad)
+}
+
+// Both ways of reading the file have to agree.
+fn is_refused(file: Str) -> Bool {
+  if json.try_decode<Tracker<Text>>(file) is not none {
+    expect json.decode<Tracker<Text>>(file) succeeds
+    return false
+  }
+
+  expect json.decode<Tracker<Text>>(file) fails json.Error { .. }
+  true
+}
+
 test "a file that contradicts itself is refused" {
   (good, bad) = each(
     (`"label_count":2`, `"label_count":3`),
@@ -85,8 +102,7 @@ test "a file that contradicts itself is refused" {
     (`"size":1`, `"size":4`),
     (`"size":1`, `"size":9223372036854775807`),
   )
-  expect saved.contains(good)
-  expect json.decode<Tracker<Text>>(saved.replace(good, bad)) fails json.Error { .. }
+  expect is_refused(damaged(saved, good, bad))
 }
 
 // In run 2, label 3 split off label 1. Label 2 has had nothing to do with either.
@@ -119,27 +135,24 @@ test "a file with a history that no runs could make is refused" {
     // A label's first run is later than that of a higher one.
     (`"label":2,"first_run":1`, `"label":2,"first_run":3`),
   )
-  expect longer.contains(good)
-  expect json.decode<Tracker<Text>>(longer.replace(good, bad)) fails json.Error { .. }
+  expect is_refused(damaged(longer, good, bad))
 }
 
 test "a file is refused if its last run carried more items to a label than it has" {
   two_runs = longer.replace(`"run_count":3`, `"run_count":2`).replace(`"size":2`, `"size":1`)
-  expect json.decode<Tracker<Text>>(two_runs) succeeds
+  expect not is_refused(two_runs)
   two_links = two_runs.replace(`"size":1}`, `"size":1},{"run":2,"from":2,"to":3,"size":1}`)
-  expect json.decode<Tracker<Text>>(two_links) fails json.Error { .. }
+  expect is_refused(two_links)
 }
 
 test "a file whose links aren't in the order of their runs is refused" {
-  var tracker = Tracker<Int>.new()
-  for night in [[0, 0, 0], [0, 0, 1], [0, 0, 0]] {
-    _ = tracker.advance(grouping(night.map(group => some(group))))
-  }
+  var tracker = Tracker<Text>.new()
+  for night in ["abc", "ab c", "abc"] { _ = tracker.advance(grouped_by_word(night)) }
 
-  var damaged = tracker.stand_in()
-  expect json.decode<Tracker<Int>>(json.encode(damaged)) succeeds
-  damaged.links.reverse()
-  expect json.decode<Tracker<Int>>(json.encode(damaged)) fails json.Error { .. }
+  var form = tracker.stand_in()
+  expect not is_refused(json.encode(form))
+  form.links.reverse()
+  expect is_refused(json.encode(form))
 }
 
 // Label 2 has merged into 1, split off again and merged again. Label 3's rest ran out, label 4 went
@@ -164,11 +177,6 @@ test "the saved form of rests stays as it is" {
   expect json.encode(json.decode_saved<Tracker<Text>>(rested)) == rested
 }
 
-fn is_refused(good: Str, bad: Str) -> Bool {
-  expect rested.count(good) == 1
-  json.try_decode<Tracker<Text>>(rested.replace(good, bad)) is none
-}
-
 test "a file whose rests contradict each other, or the label's runs, is refused" {
   (good, bad) = each(
     (`{"missing_in":2,"returned_in":4}`, `{"missing_in":2}`),
@@ -184,7 +192,7 @@ test "a file whose rests contradict each other, or the label's runs, is refused"
     (`{"missing_in":2}`, `{"missing_in":2,"returned_in":5}`),
     (`{"missing_in":2}`, `{"missing_in":2,"returned_in":6}`),
   )
-  expect is_refused(good, bad)
+  expect is_refused(damaged(rested, good, bad))
 }
 
 test "a file whose rests contradict its members is refused" {
@@ -198,10 +206,10 @@ test "a file whose rests contradict its members is refused" {
     (`["z"]`, `["z","z"]`),
     (`["y"]`, `["d"]`),
   )
-  expect is_refused(good, bad)
+  expect is_refused(damaged(rested, good, bad))
 
   // Labels that went missing in different runs may have had the same item.
-  expect not is_refused(`["z"]`, `["d"]`)
+  expect not is_refused(damaged(rested, `["z"]`, `["d"]`))
 }
 
 test "a file whose rests contradict its links is refused" {
@@ -216,5 +224,5 @@ test "a file whose rests contradict its links is refused" {
     (`"to":2,"size":2`, `"to":2,"size":3`),
     (`"size":2}]`, `"size":3}]`),
   )
-  expect is_refused(good, bad)
+  expect is_refused(damaged(rested, good, bad))
 }
