@@ -120,6 +120,11 @@ fn repeated(side: Label?, count: Int) -> List<Label> {
   if side is some(label) { List.filled(count, label) } else { [] }
 }
 
+// An `end` of none never comes.
+fn is_during(run: Int, start: Int, end: Int?) -> Bool {
+  start <= run and if end is some(limit) { run < limit } else { true }
+}
+
 test "a label is in use from its first run until it's retired, but for its rests" (seed: u32) {
   var rng = random.new(seed), tracker = Tracker<Int>.new(), in_use = List<Set<Label>>()
   for night in random_nights(edit rng) + flickering_nights(edit rng) {
@@ -133,8 +138,8 @@ test "a label is in use from its first run until it's retired, but for its rests
     expect in_use[life.first_run - 1].has(Label(number))
     for index, labels in in_use {
       run = index + 1
-      is_resting = life.rests.any(rest => rest.missing_in <= run < (rest.returned_in else 99))
-      is_in_use = life.first_run <= run < (life.retired_in else 99) and not is_resting
+      is_resting = life.rests.any(rest => is_during(run, rest.missing_in, rest.returned_in))
+      is_in_use = is_during(run, life.first_run, life.retired_in) and not is_resting
       expect labels.has(Label(number)) == is_in_use and life.includes(run) == is_in_use
     }
   }
@@ -144,9 +149,15 @@ fn members_of(labels: Map<Int, Label>, label: Label) -> Set<Int> {
   Set.of(labels.filter((_, it) => it == label).keys())
 }
 
+// The last run in which a group had some label, and that group's members.
+data Sighting { run: Int, members: Set<Int> }
+
+// How many runs the label has missed before this one.
+fn Sighting.missed_before(self, run: Int) -> Int { run - @run - 1 }
+
 test "a label only returns in time, with the shares, and never once it's retired" (seed: u32) {
   var rng = random.new(seed), tracker = Tracker<Int>.new(), retired = Set<Label>()
-  var last_seen = Map<Label, (Int, Set<Int>)>()
+  var last_seen = Map<Label, Sighting>()
   for run, night in flickering_nights(edit rng) {
     options = random_options(edit rng)
     report = tracker.advance(grouping(night), options)
@@ -154,14 +165,14 @@ test "a label only returns in time, with the shares, and never once it's retired
     for _, label in report.labels {
       expect not retired.has(label)
       members = members_of(tracker.labels, label)
-      if last_seen.get(label) is some((earlier, last_members)) {
-        (missed, shared) = (run - earlier - 1, members.intersection(last_members).size)
+      if last_seen.get(label) is some(seen) {
+        (missed, shared) = (seen.missed_before(run), members.intersection(seen.members).size)
         expect missed <= options.allowance and report.returned.has(label) == (missed > 0)
-        expect shared >= 1 and options.old_share.is_met(shared, last_members.size)
+        expect shared >= 1 and options.old_share.is_met(shared, seen.members.size)
         expect options.new_share.is_met(shared, members.size)
       }
 
-      last_seen[label] = (run, members)
+      last_seen[label] = Sighting { run, members }
     }
   }
 }
@@ -178,20 +189,21 @@ fn renamed(event: Event, names: Map<Label, Label>) -> Event {
 }
 
 // Whether two groups qualify for a label of the last run with equally many members, and the latest
-// resting labels that they qualify for went missing in different runs, or just one has any. `known`
-// has each label that isn't retired, with how many runs it has missed and its last members.
+// resting labels that they qualify for went missing in different runs, or just one has any.
+// `last_seen` has each label that isn't retired.
 fn has_tie_that_rests_settle(
-  known: Map<Label, (Int, Set<Int>)>,
+  last_seen: Map<Label, Sighting>,
+  run: Int,
   night: Night,
   options: Options,
 ) -> Bool {
   var rivals = Map<(Label, Int), Set<Int?>>()
   for _, found in rows(night).group_by(row => row.1) {
     var bids = List<(Label, Int)>(), absences = List<Int>()
-    for label, (missed, members) in known {
-      shared = found.count(row => members.has(row.0))
+    for label, seen in last_seen {
+      (missed, shared) = (seen.missed_before(run), found.count(row => seen.members.has(row.0)))
       has_shares = shared >= 1
-        and options.old_share.is_met(shared, members.size)
+        and options.old_share.is_met(shared, seen.members.size)
         and options.new_share.is_met(shared, found.size)
       if has_shares and missed == 0 { bids.push((label, shared)) }
       if has_shares and 1 <= missed <= options.allowance { absences.push(missed) }
@@ -204,11 +216,12 @@ fn has_tie_that_rests_settle(
 }
 
 test "a return only changes which label a group gets in place of a new one" (seed: u32) {
-  var rng = random.new(seed), tracker = Tracker<Int>.new(), known = Map<Label, (Int, Set<Int>)>()
-  for night in flickering_nights(edit rng) + tied_nights(edit rng) {
-    known.retain((label, _) => tracker.lineage.status(label) == :resting)
-    for _, edit seen in known { seen.0 += 1 }
-    for _, label in tracker.labels { known[label] = (0, members_of(tracker.labels, label)) }
+  var rng = random.new(seed), tracker = Tracker<Int>.new(), last_seen = Map<Label, Sighting>()
+  for run, night in flickering_nights(edit rng) + tied_nights(edit rng) {
+    last_seen.retain((label, _) => tracker.lineage.status(label) == :resting)
+    for _, label in tracker.labels {
+      last_seen[label] = Sighting { run: run - 1, members: members_of(tracker.labels, label) }
+    }
 
     (options, used) = (random_options(edit rng), tracker.lineage.label_count())
     var impatient = copy tracker
@@ -219,7 +232,7 @@ test "a return only changes which label a group gets in place of a new one" (see
     names = Map.of_pairs(plain.labels.map((group, label) => (label, report.labels[group])))
     if names.any((label, it) => label != it and Int(label) <= used) {
       // This is rule 9's one exception.
-      expect has_tie_that_rests_settle(known, night, options)
+      expect has_tie_that_rests_settle(last_seen, run, night, options)
       continue
     }
 
