@@ -219,7 +219,7 @@ that a run never panics: its other indexes and sums are checked as it goes.
 - That saving and loading as JSON or bytes go through that record, and that older files load. What's
   proved above about saved trackers relies on this.
 - What the nightly job saves, prints and refuses, and that a night counts once and keeps its moves,
-  through retries, jobs that start together, kills, power cuts and a failing disk. test/importer.sh
+  through retries, jobs that start together, kills, power cuts and a failing disk. test/nightly.sh
   also runs a copy of it in a new project.
 - Other types of items and groups. A program that imports the package needn't prove any of its claims.
 
