@@ -1,12 +1,12 @@
 // Counts the items that went from each label to each other one, and says why they did.
 part lemmas/flows
 
-import ./label { Label, label_of }
+import ./label { Label }
 import ./options { Options }
 import ./tally { sizes, tally }
 import ./terms {
-  accounts_for, go_as_a_group, has_right_kind, inflow, is_used, items_between, outflow,
-  size_in_both, size_of,
+  accounts_for, go_as_a_group, has_distinct_routes, has_right_kind, inflow, is_used, items_between,
+  outflow, size_in_both, size_of,
 }
 
 pub type FlowKind =
@@ -59,9 +59,7 @@ pub fn find_flows<Item: Key + Owned + Copy>(
     any flow in flows { flow.from == route.0 and flow.to == route.1 }
   }
 
-  prove every j in 0..flows.size {
-    every i in 0..j { flows[i].from != flows[j].from or flows[i].to != flows[j].to }
-  }
+  prove has_distinct_routes(flows)
 
   flows.sort_by(flow => (flow.from else Label(0), flow.to else Label(0)))
   flows
@@ -81,13 +79,11 @@ fn count_routes<Item: Key + Owned + Copy>(
 
   claim not result.has((none, none))
   claim every item: Item {
-    if before.has(item) or after.has(item) {
-      result.has((label_of(before, item), label_of(after, item)))
-    }
+    if before.has(item) or after.has(item) { result.has((before.get(item), after.get(item))) }
   }
 
-  present = after.map((item, label) => (label_of(before, item), some(label)))
-  gone = departures(before, after)
+  present = after.map((item, label) => (before.get(item), some(label)))
+  gone = routes_of_leavers(before, after)
   prove every route in present { route.1 is not none }
   prove every route in gone { route.1 is none and route.0 is not none }
   prove every route: Route {
@@ -102,13 +98,13 @@ fn count_routes<Item: Key + Owned + Copy>(
     }
   }
 
-  prove every item, label in after { present.has((label_of(before, item), some(label))) }
+  prove every item, label in after { present.has((before.get(item), some(label))) }
   prove every item, label in before { after.has(item) or gone.has((some(label), none)) }
   tally(present + gone)
 }
 
 // Returns a route for each item that has left.
-fn departures<Item: Key + Owned + Copy>(
+fn routes_of_leavers<Item: Key + Owned + Copy>(
   before: Map<Item, Label>,
   after: Map<Item, Label>,
 ) -> List<Route> {
@@ -141,25 +137,26 @@ fn Census.is_link(self, from: Label, to: Label, options: Options) -> Bool {
   starts = not @old_sizes.has(to)
   if not ends and not starts { return false }
 
-  // Items that left or joined aren't counted, or they'd turn a split or a merge into moves.
+  // Each group's size only counts the items that are in both runs. Those that left or joined would
+  // turn a split or a merge into moves.
   size = @routes[(from, to)]
-  remaining = @old_sizes[from] - (@routes.get((from, none)) else 0)
-  returning = @new_sizes[to] - (@routes.get((none, to)) else 0)
+  old_in_both = @old_sizes[from] - (@routes.get((from, none)) else 0)
+  new_in_both = @new_sizes[to] - (@routes.get((none, to)) else 0)
 
   // But for those items, the one group would have qualified for the other's label.
   if ends
       and starts
-      and options.old_share.is_met(size, remaining)
-      and options.new_share.is_met(size, returning) {
+      and options.old_share.is_met(size, old_in_both)
+      and options.new_share.is_met(size, new_in_both) {
     return true
   }
 
   // Strays left some of their old group for some of another. Items that are the whole of either
   // group didn't switch sides, however few they are (rule 6 in NOTES.md).
-  if size < options.least_link_size and size < remaining and size < returning { return false }
+  if size < options.least_link_size and size < old_in_both and size < new_in_both { return false }
 
-  (ends and options.link_share.is_met(size, remaining))
-    or (starts and options.link_share.is_met(size, returning))
+  (ends and options.link_share.is_met(size, old_in_both))
+    or (starts and options.link_share.is_met(size, new_in_both))
 }
 
 // The two labels that this flow links, if its items went as a group.

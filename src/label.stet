@@ -1,7 +1,3 @@
 // A group's lasting name. Labels count up from 1. They have a type of their own so that they can't
 // be mixed up with a run's arbitrary group numbers. Convert with Label(n) and Int(label).
 pub type Label = distinct Int
-
-pub fn label_of<Item: Key + Owned>(labels: Map<Item, Label>, item: Item) -> Label? {
-  labels.get(item)
-}

@@ -2,7 +2,7 @@
 import ./flows { Flow }
 import ./label { Label }
 import ./report { Turnover }
-import ./terms { inflow, is_rising, outflow }
+import ./terms { has_distinct_routes, inflow, is_rising, outflow }
 import ./tracker { Life, Lineage, Link, Rest }
 
 // Whether the labels were given out in order, and each one's runs fit together.
@@ -213,12 +213,6 @@ pub spec fn lists_status_changes(turnover: Turnover, lives: [Life], earlier: [Li
           or turnover.retired.has(label))
       }
     }
-}
-
-pub spec fn has_distinct_routes(flows: [Flow]) -> Bool {
-  every j in 0..flows.size {
-    every i in 0..j { flows[i].from != flows[j].from or flows[i].to != flows[j].to }
-  }
 }
 
 // Whether each label's children are just the links from it, and its parents just those to it.

@@ -284,16 +284,16 @@ fn count_pairs<Item: Key + Owned + Copy, Group: Key + Owned + Copy>(
   before: Map<Item, Label>,
   today: Map<Item, Group>,
 ) -> Map<(Label?, Group), Int> {
-  claim every item, group in today { result.has((label_of(before, item), group)) }
+  claim every item, group in today { result.has((before.get(item), group)) }
   claim every pair, count in result {
-    count >= 1 and any item, group in today { pair == (label_of(before, item), group) }
+    count >= 1 and any item, group in today { pair == (before.get(item), group) }
   }
 
   claim every pair, count in result {
     if pair.0 is some(label) { count == shared_by(before, today, label, pair.1) }
   }
 
-  tally(today.map((item, group) => (label_of(before, item), group)))
+  tally(today.map((item, group) => (before.get(item), group)))
 }
 
 // Each remembered member is looked up once, so a resting label is only compared with the groups

@@ -60,7 +60,7 @@ pub fn make_report<Item: Key + Ordered + Owned + Copy, Group: Key + Owned>(
   // This comes first, so that its maps are freed before the lists grow.
   events = find_events(flows)
   (moved, carried, joined) = changes_and_arrivals(before, after, flows)
-  left = departures(before, after)
+  left = members_that_left(before, after)
   Turnover { began_resting, returned, retired } = take turnover
   Report { labels, events, flows, moved, carried, joined, left, began_resting, returned, retired }
 }
@@ -84,8 +84,8 @@ fn changes_and_arrivals<Item: Key + Ordered + Owned + Copy>(
 
   var moved = List<Move<Item>>(), carried = List<Move<Item>>(), joined = List<Member<Item>>()
   for item, to in after {
-    invariant really_changed(moved, before, after) and has_no_repeats(moved)
-    invariant really_changed(carried, before, after) and has_no_repeats(carried)
+    invariant really_changed(moved, before, after) and has_distinct_items(moved)
+    invariant really_changed(carried, before, after) and has_distinct_items(carried)
     invariant every move in moved {
       not _rest.has(move.item) and not links.has((move.from, move.to))
     }
@@ -129,14 +129,14 @@ fn changes_and_arrivals<Item: Key + Ordered + Owned + Copy>(
   (moved, carried, joined)
 }
 
-spec fn has_no_repeats<Item: Key + Owned + Copy>(moves: [Move<Item>]) -> Bool {
+spec fn has_distinct_items<Item: Key + Owned + Copy>(moves: [Move<Item>]) -> Bool {
   every j in 0..moves.size {
     every i in 0..j { moves[i].item != moves[j].item }
   }
 }
 
 fn sort_moves<Item: Key + Ordered + Owned + Copy>(edit moves: List<Move<Item>>) {
-  proved require has_no_repeats(moves)
+  proved require has_distinct_items(moves)
   claim is_in_order(moves)
   claim (every move in moves { (old moves).has(move) })
     and every move in old moves { moves.has(move) }
@@ -144,7 +144,7 @@ fn sort_moves<Item: Key + Ordered + Owned + Copy>(edit moves: List<Move<Item>>) 
   moves.sort_with((a, b) => a.item < b.item)
 }
 
-fn departures<Item: Key + Ordered + Owned + Copy>(
+fn members_that_left<Item: Key + Ordered + Owned + Copy>(
   before: Map<Item, Label>,
   after: Map<Item, Label>,
 ) -> List<Member<Item>> {

@@ -127,9 +127,14 @@ pub spec fn accounts_for<Item: Key + Owned + Copy>(
         any flow in flows { flow.from == before.get(item) and flow.to == after.get(item) }
       }
     })
-    and every j in 0..flows.size {
-      every i in 0..j { flows[i].from != flows[j].from or flows[i].to != flows[j].to }
-    }
+    and has_distinct_routes(flows)
+}
+
+// Whether no two flows have the same two sides.
+pub spec fn has_distinct_routes(flows: [Flow]) -> Bool {
+  every j in 0..flows.size {
+    every i in 0..j { flows[i].from != flows[j].from or flows[i].to != flows[j].to }
+  }
 }
 
 // How many of the items that have this label in one run are in the other run too.

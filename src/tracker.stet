@@ -6,19 +6,19 @@ import bytes { Bytes }
 import json { Json }
 import ./flows { Flow, find_flows, flows_show_use, inflow_is_size, outflow_is_within_size }
 import ./grouping { Grouping }
-import ./label { Label, label_of }
+import ./label { Label }
 import ./lineage_terms {
   all_go_on, gains_run, carried_from, carried_to, could_follow, could_have_had, could_link,
-  flows_from, flows_to, goes_on, has_distinct_routes, has_group, has_no_repeats, holds_links,
-  is_by_run, is_made_by, is_resting, links_fit, lists_absent, lists_resting, lists_status_changes,
-  adds_carried, missed_by, rests_fit, same_spans, spans_fit, was_in_use, went_missing,
+  flows_from, flows_to, goes_on, has_group, has_no_repeats, holds_links, is_by_run, is_made_by,
+  is_resting, links_fit, lists_absent, lists_resting, lists_status_changes, adds_carried, missed_by,
+  rests_fit, same_spans, spans_fit, was_in_use, went_missing,
 }
 import ./options { Options }
 import ./report { Report, Turnover, make_report }
 import ./tally { sizes, tally }
 import ./terms {
-  accounts_for, are_members, has_right_kind, inflow, is_one_to_one, is_rising, is_used,
-  lists_changes, lists_difference, lists_events, outflow, passes_if_free, qualifies,
+  accounts_for, are_members, has_distinct_routes, has_right_kind, inflow, is_one_to_one, is_rising,
+  is_used, lists_changes, lists_difference, lists_events, outflow, passes_if_free, qualifies,
   qualifies_again, really_changed, shared_by, size_of,
 }
 

@@ -104,12 +104,12 @@ fn Step.is_linked(self, from: Group, to: Group) -> Bool {
   both = shared(from.members, to.members)
   ends = @after.all(group => group.label != from.label)
   starts = @before.all(group => group.label != to.label)
-  (remaining, returning) =
+  (old_in_both, new_in_both) =
     (shared(from.members, everyone(@after)), shared(to.members, everyone(@before)))
-  would_inherit =
-    reaches(@options.old_share, both, remaining) and reaches(@options.new_share, both, returning)
-  has_shares = (ends and reaches(@options.link_share, both, remaining))
-    or (starts and reaches(@options.link_share, both, returning))
+  would_inherit = reaches(@options.old_share, both, old_in_both)
+    and reaches(@options.new_share, both, new_in_both)
+  has_shares = (ends and reaches(@options.link_share, both, old_in_both))
+    or (starts and reaches(@options.link_share, both, new_in_both))
     or (ends and starts and would_inherit)
 
   // The least link size gives way to rule 6 in NOTES.md.
