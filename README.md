@@ -146,64 +146,72 @@ that, with a `stet accept` command that has `Tracker:same`. The nightly job's al
 
 ## What's proved
 
-The proofs are for text items and numbered groups, and for all options. They're the claims on
-`Tracker.advance` and on the types, and the laws in proved.stet. They say what a call returns, but not
-that a run never panics: its other indexes and sums are checked as it goes.
+The proofs are for text items and numbered groups, and for all options. They say what a call returns,
+but not that a run never panics: its other indexes and sums are checked as it goes.
+
+The names in parentheses say where to find each proof. `advance` means the claims on `Tracker.advance`,
+in src/tracker.stet. A name with no file is a law in proved.stet, which has the same order as this list.
 
 **Labels**
 - If the groups were only renumbered, every item keeps its label, the report says that it's
-  unchanged, no item is listed, and the only events are continuations. No other run is called
-  unchanged.
-- Every group gets a label, and no two get the same one.
+  unchanged, no item is listed, and the only events are continuations (`advance_renumbered`). No other
+  run is called unchanged (`advance_unchanged`).
+- Every group gets a label, and no two get the same one (`advance`).
 - A label of the last run only passes to a group that has both required shares. A group that has them
-  only gets a new or a resting label if another group took that one.
-- A resting label remembers just the members that it last had. It only returns to a group that has
-  both shares with them, and never after it has missed more runs in a row than that run's allowance. A
-  group that it may return to only gets a new label if another group took that one.
-- A retired label never comes back, whatever allowances follow, even if the tracker is saved and
-  loaded between runs. Load the latest save, though: going back to an older one can bring it back.
-- In a run whose allowance is 0, no label returns or is left resting.
-- A new label is higher than every label that was given out in an earlier run.
+  only gets a new or a resting label if another group took that one (`advance`).
+- A new label is higher than every label that was given out in an earlier run (`advance`).
 
-**Reports**
-- Every item of either run belongs to exactly one flow, and each flow's size is right.
+**Rests and retirement**
+- A label is in use exactly when some item has it (`current_means_used`). Any other is resting if it
+  remembers some members, and retired if it doesn't (`retired_means_gone`).
+- A resting label remembers just the members that it last had, and only returns to a group that has
+  both shares with them. A group that it may return to only gets a new label if another group took that
+  one (`advance`).
+- A label never returns after it has missed more runs in a row than that run's allowance
+  (`advance_too_late`).
+- In a run whose allowance is 0, no label returns or is left resting (`advance_impatiently`).
+- A retired label never comes back, whatever allowances follow (`advance_many`), even if the tracker is
+  saved and loaded between runs (`advance_nightly`). Load the latest save, though: going back to an
+  older one can bring it back.
+
+**Reports and the lineage**
+- Every item of either run belongs to exactly one flow, and each flow's size is right (`advance`).
 - The links and the events are exactly those that "How it decides" calls for, and no event is
-  repeated.
+  repeated (`advance`).
 - `moved`, `carried`, `joined` and `left` each have just the items that belong there, once each, in
-  order and with their true labels.
+  order and with their true labels (`advance`).
 - An item is only listed as moved if it parted from an old companion and found a new one, both of
   which are in both runs. So nobody moves because a group just splits, or whole groups merge,
-  whoever joins or leaves.
-- An item that goes between two groups that both keep their labels is always listed as moved.
+  whoever joins or leaves (`advance_moving`).
+- An item that goes between two groups that both keep their labels is always listed as moved
+  (`advance_moving`).
 - Strays are listed as moved, and the lineage gains no link between their two groups, if all of these
-  are true. Otherwise even one item may make a link (see "Strays").
+  are true (`advance_straying`). Otherwise even one item may make a link.
   - Fewer items than the least link size went from the one group to the other.
   - The old group and the new one each have some other member that's in both runs. So newcomers, and
     items that left, don't count.
   - At least one of the two groups keeps its label.
-- The least link size never adds a link, and only takes away links of fewer items than that. This
-  relies on its changing no label, which is only tested.
+- The least link size never adds a link, and only takes away links of fewer items than that
+  (`only_small_links_go`). This relies on its changing no label, which is only tested.
 - `began_resting`, `returned` and `retired` each have just the labels that belong there, once each and
-  in order.
-
-**The lineage**
-- A label is in use exactly when some item has it. Any other is resting if it remembers some members,
-  and retired if it doesn't.
-- A run adds its new labels, a link for each carried flow, and just the rests, returns and retirements
-  that "Rests" calls for. Nothing is lost, and no first run changes. A label's parents and children are
-  just the links to it and from it.
+  in order (`advance`).
+- A run adds its new labels to the lineage, with a link for each carried flow, and just the rests,
+  returns and retirements that "Rests" calls for. Nothing is lost, and no first run changes (`advance`).
+- A label's parents and children are just the links to it and from it (`Lineage`, in src/lineage.stet).
 
 **Input and saving**
-- A grouping has just the rows or lists that it was given, and is refused only if an item is in two
-  groups.
+- A grouping has just the lists or rows that it was given, and is refused only if an item is in two
+  groups (`grouping_of_lists` and `grouping_of_rows`).
 - A tracker is saved by turning it into a plain record, which is then written as JSON or bytes. That
   record always turns back into a tracker (up to 2^48 runs), with the same labels, first runs, rests,
-  remembered members, retirements and links.
+  remembered members, retirements and links (`reloaded`).
 - A record from any file is accepted if it keeps the rules under "Saved trackers", and refused if it
-  doesn't. Turning a tracker into a record, or a record into a tracker, never panics.
+  doesn't. Turning a tracker into a record, or a record into a tracker, never panics (`stand_in` and
+  `from_stand_in`, in src/saving.stet).
 
 **The nightly job**
-- It only starts to print its report after its update of segments.json has succeeded.
+- It only starts to print its report after its update of segments.json has succeeded (`main`, in
+  nightly/main.stet).
 
 **Only tested,** mostly against a plain model:
 - Which group wins a contested label, which new label a group gets, and the default options.
