@@ -5,48 +5,164 @@ This Stet package compares tonight's groups with last night's. It gives each gro
 names the splits, merges and continuations, lists the items that really moved, and keeps a lineage
 that you can follow over many runs.
 
-Add it to your project with `stet add PATH/TO/regroup local/regroup`. For a nightly job, copy
-nightly/main.stet to your src/main.stet, change its `import regroup` to `import local/regroup`, and run
-`stet needs src/main.stet --fix`, `stet accept` and `stet release`. "The nightly job", below, says how
-it's used. demo/main.stet follows some segments over four nights.
+## A first program
 
-If your groups flicker, as when two merge for a night and part again, pass `Options { allowance: 2 }`.
-A label may then miss up to two runs in a row, and still return to its group. With the default shares,
-if whole groups merge or go missing for one run, and the next is as before, each has its own label back.
+This program follows five customers over three nights, and their segments get new numbers every night.
 
-That may not hold if they part differently, since a larger overlap still wins. Say that a letter is an
-item, a word is a group, and "/" parts the runs. In `abcd efg / abcdefg / abc defg`, `defg` ends with the
-label that `abcd` had, `abc` gets a new one, and the label of `efg` goes on resting.
+```stet
+import local/regroup { Grouping, Tracker }
 
-If a few strays make splits and merges, as when a segment of newcomers takes one customer from each of
-two others, pass `Options { least_link_size: 10 }`. Fewer than ten items that switch sides together
-have then usually just moved. But a plain split or merge is still reported, however small it is, and
-so is one old customer in a segment of newcomers. "Strays", below, has the exceptions.
+// Each row is a customer and the number of their segment.
+const nights: List<List<(Text, Int)>> = [
+  [("ann", 7), ("bo", 7), ("cy", 7), ("di", 3), ("eve", 3)],
+  [("ann", 5), ("bo", 5), ("cy", 8), ("di", 8), ("eve", 8)],
+  [("ann", 4), ("bo", 4), ("cy", 9), ("di", 6), ("eve", 6)],
+]
+
+fn main() {
+  var tracker = Tracker<Text>.new()
+  for rows in nights {
+    report = tracker.advance(Grouping.of_rows(rows))
+    Console.print("ann's segment has label {tracker.labels["ann"]}: {report.events}")
+    for move in report.moved {
+      Console.print("  {move.item} moved from {move.from} to {move.to}")
+    }
+  }
+}
+```
+
+It prints this:
+
+```
+ann's segment has label 1: [1 appeared, 2 appeared]
+ann's segment has label 1: [1 continued, 2 continued]
+  cy moved from 1 to 2
+ann's segment has label 1: [1 continued, 2 split into 2, 3]
+```
+
+The segment that ann is in was numbered 7, 5 and 4, and kept label 1 throughout. On the second night cy
+left it for another segment, which is a move. On the third, cy went off alone, which is a split.
+
+To try it, run these commands in an empty folder, with the path to this package in place of
+`PATH/TO/regroup`. Then save the program as src/main.stet, and run `stet run`.
+
+```sh
+stet new . tool empty
+stet add PATH/TO/regroup local/regroup
+```
+
+demo/main.stet is a longer example, which also saves its tracker and follows the lineage.
 
 ## The nightly job
 
-Tell the job which run it's doing, counting from 1, and give it a CSV file with the columns `item` and
-`group`, as in `out/main 12 tonight.csv`. Items are texts and groups are numbers. It keeps its history
-in segments.json, in the folder where it runs, and a missing file has had no runs. Set your options at
-the top of its source.
-- Given the next run and some items, it saves, and then prints the labels in order, the events and the
-  moves.
+nightly/main.stet is a job for you to copy. It reads each night's groups from a CSV file, and keeps their
+history from one night to the next. These commands build it in an empty folder:
+
+```sh
+stet new . tool empty
+stet add PATH/TO/regroup local/regroup
+sed 's|^import regroup|import local/regroup|' PATH/TO/regroup/nightly/main.stet > src/main.stet
+stet needs src/main.stet --fix
+stet accept
+stet release
+```
+
+Tell the job which run it's doing, counting from 1, and give it that night's rows:
+
+```sh
+cat > monday.csv <<END
+item,group
+ann,7
+bo,7
+cy,7
+di,3
+eve,3
+END
+out/main 1 monday.csv
+```
+
+It prints each group's label, in the order of the labels, and then the events:
+
+```
+group 7 has label 1
+group 3 has label 2
+1 appeared
+2 appeared
+```
+
+On the next night the groups have new numbers, cy has changed sides, and fay and gus are new:
+
+```sh
+cat > tuesday.csv <<END
+item,group
+ann,5
+bo,5
+cy,8
+di,8
+eve,8
+fay,7
+gus,7
+END
+out/main 2 tuesday.csv
+```
+
+The two old groups keep their labels, and the moves come after the events:
+
+```
+group 5 has label 1
+group 8 has label 2
+group 7 has label 3
+1 continued
+2 continued
+3 appeared
+cy moved from 1 to 2
+```
+
+The file needs a header that names the columns `item` and `group`, in either order, and any other
+columns are ignored. Items are texts and groups are numbers. The job keeps its history in
+segments.json, in the folder where it runs, and a missing file has had no runs. Set your options at the
+top of its source.
+
+### When something goes wrong
+
+If the job fails, or its output is lost, run it again. Do that before the next run, since only the last
+run's moves are kept. A retry is safe, because the job does just one of these things:
+- Given the next run and some items, it saves that run, and only then prints it.
 - Given the last saved run again, with the same groups under any numbers, it repeats that run's labels,
   events and moves, using the numbers just given, and changes nothing.
-- It refuses anything else. It says why, exits with 1, prints no label and leaves the file alone.
+- It refuses anything else. It says why, prints no label and leaves segments.json alone. It exits with 2
+  if it can't read its arguments, as when the run is `two`, and otherwise with 1, as when the CSV file
+  is missing or has a bad row.
 
-So if it fails, or its output is lost, run it again. Do that before the next run, since only the last
-run's moves are kept. A file that has only a tracker, as this job used to save, works for its next run,
-but can't repeat its last. From then on the tracker is in the file's `tracker` field.
+Jobs that start together on one machine take turns at segments.json.
 
-Jobs that start together on one machine take turns at the file.
+**If segments.json is lost or older, that goes unnoticed when the run's number matches it,** and a
+published label may then go to another group. So take the number from your schedule, and never from the
+file. Nor can the job tell that a night has only some of its rows.
 
-**A lost or older file goes unnoticed if the run's number matches it,** and a published label may then
-go to another group. So take the number from your schedule, and never from the file. Nor can the job
-tell that a night has only some of its rows.
+This job used to save only a tracker. Such a file works for its next run, but can't repeat its last.
+From then on the tracker is in the file's `tracker` field.
 
-If you write a job of your own, keep these rules, since the package doesn't. It counts every call as a
-run, and accepts an empty one, which with no allowance retires every label for good.
+If you write a job of your own, keep the rules above, since the package doesn't. It counts every call as
+a run, and accepts an empty one, which with no allowance retires every label for good.
+
+## Choosing the options
+
+From here on, a letter is an item, a word is a group, and "/" parts the runs.
+
+**If your groups flicker,** as when two merge for a night and part again, pass
+`Options { allowance: 2 }`. A label may then miss up to two runs in a row, and still return to its group.
+With the default shares, if whole groups merge or go missing for one run, and the next is as before, each
+has its own label back.
+
+That may not hold if they part differently, since a larger overlap still wins. In
+`abcd efg / abcdefg / abc defg`, `defg` ends with the label that `abcd` had, `abc` gets a new one, and
+the label of `efg` goes on resting.
+
+**If a few strays make splits and merges,** as when a segment of newcomers takes one customer from each
+of two others, pass `Options { least_link_size: 10 }`. Fewer than ten items that switch sides together
+have then usually just moved. But a plain split or merge is still reported, however small it is, and
+so is one old customer in a segment of newcomers. "Strays", below, has the exceptions.
 
 ## The calls
 
@@ -230,6 +346,7 @@ in src/tracker.stet. A name with no file is a law in proved.stet, which has the 
   through retries, jobs that start together, kills, power cuts and a failing disk. test/nightly.sh
   also runs a copy of it in a new project.
 - Other types of items and groups. A program that imports the package needn't prove any of its claims.
+- That the two examples above run as shown (test/readme.sh).
 
 ## Size
 
