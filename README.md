@@ -162,7 +162,11 @@ the label of `efg` goes on resting.
 **If a few strays make splits and merges,** as when a segment of newcomers takes one customer from each
 of two others, pass `Options { least_link_size: 10 }`. Fewer than ten items that switch sides together
 have then usually just moved. But a plain split or merge is still reported, however small it is, and
-so is one old customer in a segment of newcomers. "Strays", below, has the exceptions.
+so is one old customer in a segment of newcomers. "Links", below, has the whole rule.
+
+Newcomers can also hide a real change of sides, whatever the least link size. When it's 10, the report
+for `ab cd / ac bd` says that b and c moved. But in `ab cd / acxyz bdpqr` the newcomers cost both groups
+their labels, so the report has two splits and two merges, and says that nobody moved.
 
 ## The calls
 
@@ -171,15 +175,21 @@ Items can be any keys that have an order, such as texts or numbers, and group na
 | Call | What it does |
 |-|-|
 | `Grouping.of_rows(rows)`, `of_lists(groups)`, `of_map(map)`, or `new()` and `add(item, group)` | Makes a run's input. It fails with `InTwoGroups` if an item is in two groups. |
+| `Tracker<Item>.new()` | Makes a tracker that has had no runs. It can be saved as JSON or as bytes. |
 | `tracker.advance(today, options)` | Compares `today` with the last run, records it, and returns a Report. |
 | `regroup.compare(yesterday, today, options)` | Compares two groupings with no history. It returns `old_labels` and a `report`. |
-| `tracker.labels` | Each item's label as of the last run. `Int(label)` is its number. |
-| `tracker.lineage.life(label)` | The label's first run, its `rests`, the run that retired it, and its links to parents and children. A rest has the run that the label went `missing_in`, and the one that it `returned_in`, if any. |
-| `tracker.lineage.status(label)` | Whether the label is `in_use`, `resting` or `retired`. |
-| `tracker.lineage.ancestors(label)`, `descendants(label, as_of_run)` | The labels that it comes from or went into, through any number of runs. |
-| `tracker.lineage.successors(label, as_of_run)` | The labels in use that an old group ended up in. |
+| `tracker.labels` | Holds each item's label as of the last run. `Int(label)` is a label's number. |
+| `tracker.lineage.status(label)` | Says whether the label is `in_use`, `resting` or `retired`. It returns none for one that was never given out. |
+| `tracker.lineage.is_current(label)` | Says whether a group had the label in the last run. |
+| `tracker.lineage.life(label)` | Returns the label's Life, or none if it was never given out. A Life has the label's first run, its `rests`, the run that retired it, and its links to parents and children. A rest has the run that the label went `missing_in`, and the one that it `returned_in`, if any. |
+| `life.includes(run)` | Says whether a group had the label in that run, so it's false during a rest. |
+| `tracker.lineage.ancestors(label)`, `descendants(label, as_of_run)` | Returns the labels that it comes from or went into, through any number of runs. |
+| `tracker.lineage.successors(label, as_of_run)` | Returns the labels in use that an old group ended up in. |
 
-| A Report's | Holds |
+You can leave out `options` and `as_of_run`. Only the runs after `as_of_run` are followed, so pass one
+in which the group still had its label. A label is followed through its rests.
+
+| In a Report | What it holds |
 |-|-|
 | `labels` | The label for each of today's groups |
 | `events` | `continued`, `split`, `merged`, `replaced`, `appeared` and `dissolved`, with their labels |
@@ -187,49 +197,48 @@ Items can be any keys that have an order, such as texts or numbers, and group na
 | `moved` | The items that switched sides |
 | `carried` | The items whose label only changed because their group split, merged or was replaced |
 | `joined`, `left` | The items that are in just one of the two runs |
-| `began_resting`, `returned`, `retired` | The labels whose status changed, in order. One that's retired at once is only in the last |
+| `began_resting`, `returned`, `retired` | The labels whose status changed, in order. One that's retired at once is only in `retired` |
 | `is_unchanged()` | Whether the groups are the same, apart from their names, even if a rest ran out |
-
-`options` and `as_of_run` can be left out. Only the runs after `as_of_run` are followed, so pass one
-in which the group still had its label. A label is followed through its rests. A tracker can be saved
-as JSON or as bytes.
 
 ## How it decides
 
 **Labels.** A new group qualifies for an old label if the members that they share are at least half
-of the old group (`old_share`), and at least half of the new one (`new_share`). The largest overlap
-goes first. A tie goes to a group that no resting label could return to in this run, and then to the
-group whose most recent such label went missing earliest. A resting label counts here even if another
-group then wins it. After that the tie goes to the pair with the fewest other members, then to the
-older label, and then to the group whose least item is smaller. A group that inherits no label may take
-a resting one, and otherwise gets one that has never been used.
-To let a group keep its label however much it grows, pass `Options { new_share: Share(0, 1) }`.
+of the old group (`old_share`), and at least half of the new one (`new_share`). To let a group keep its
+label however much it grows, pass `Options { new_share: Share(0, 1) }`. A group that inherits no label
+may take a resting one, and otherwise gets one that has never been used.
+
+Where groups or labels compete, the largest overlap goes first. A tie goes to a group that no resting
+label could return to in this run, and then to the group whose most recent such label went missing
+earliest. A resting label counts here even if another group then wins it. After that the tie goes to the
+pair with the fewest other members, then to the older label, and then to the group whose least item is
+smaller.
 
 **Rests.** A label that no group inherits rests, and remembers the members that it last had. It's
 retired, and they're forgotten, in the first run by which it has missed more runs than the
-`allowance`, counting that one. The default is 0, which retires it at once. After the last run's labels
-have been passed on, the groups that are left compete in the same way for the resting labels that have
-so far missed no more runs than the allowance. But between labels that tie on overlap and on other
-members, the most recently missing wins, and only then the older. All of a label's remembered members
-count toward its shares. Each run goes by its own allowance and shares. A negative allowance panics, so
-check one from outside with `Allowance.of(n)`.
+`allowance`, counting that one. The default is 0, which retires it at once. A negative allowance panics,
+so check one from outside with `Allowance.of(n)`.
 
-**Links.** An old group and a new one that share an item are linked if any of these is true, where
-"half" is `link_share`, and items that joined or left aren't counted as members. A label has
-*ended* if it lost its group in this run, whether it rests or is retired, and one that returns counts
-as *new*. Remembered members are in no flow.
+After the last run's labels have been passed on, the groups that are left compete in the same way for
+the resting labels that have so far missed no more runs than the allowance. But between labels that tie
+on overlap and on other members, the most recently missing wins, and only then the older. All of a
+label's remembered members count toward its shares, but they're in no flow. Each run goes by its own
+allowance and shares.
+
+**Links.** A link says that items went from an old group to a new one as a group, and not as strays.
+Here a label has *ended* if it lost its group in this run, whether it rests or is retired, and one that
+returns counts as *new*. Items that joined or left aren't counted as members. An old group and a new one
+that share an item are linked if any of these is true:
 - The label passed from one to the other.
-- The old label ended, and the new group took at least half of its members.
-- The new group has a new label, and at least half of its members came from the old group.
-- The one ended and the other is new, and they have both of the shares that a label needs.
+- The old label ended and the other is new, and the groups have both of the shares that a label needs.
+- The old label ended, and the new group took at least half (`link_share`) of the old one's members. Or
+  the new group's label is new, and at least that share of its members came from the old group. Either
+  way, the two also have to share at least `least_link_size` items, unless those items are all the
+  members of either group.
 
-**Strays.** The second and third kinds of link also need the groups to share at least
-`least_link_size` items, unless those items are all the members of either group. Items that joined or
-left aren't counted here either, so one old customer in a group of newcomers is still a split. The first
-and fourth kinds hold at any size. That way nobody is said to have moved who didn't switch sides (see
-rule 6 in NOTES.md). The default is 1, which takes no link away. Each run goes by its own, and
-earlier links stay as they were recorded. A number below 1 panics, so check one from outside with
-`LinkSize.of(n)`.
+So the first two kinds hold at any size, and one old customer in a group of newcomers is still a split.
+That way nobody is said to have moved who didn't switch sides (see rule 6 in NOTES.md). The least link
+size is 1 by default, which takes no link away. Each run goes by its own, and earlier links stay as they
+were recorded. A number below 1 panics, so check one from outside with `LinkSize.of(n)`.
 
 **Events.** An old group with several links *split*, and a new one with several *merged*. With no
 links, an old group *dissolved* and a new one *appeared*. If two groups are linked only to each other,
@@ -302,7 +311,7 @@ in src/tracker.stet. A name with no file is a law in proved.stet, which has the 
 - An item that goes between two groups that both keep their labels is always listed as moved
   (`advance_moving`).
 - Strays are listed as moved, and the lineage gains no link between their two groups, if all of these
-  are true (`advance_straying`). Otherwise even one item may make a link.
+  are true (`advance_straying`). Otherwise even one item may make a link (see "Links").
   - Fewer items than the least link size went from the one group to the other.
   - The old group and the new one each have some other member that's in both runs. So newcomers, and
     items that left, don't count.
