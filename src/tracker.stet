@@ -8,9 +8,9 @@ import ./flows { Flow, find_flows, flows_show_use, inflow_is_size, outflow_is_wi
 import ./grouping { Grouping }
 import ./label { Label }
 import ./lineage_terms {
-  all_go_on, gains_run, carried_from, carried_to, could_follow, could_have_had, could_link,
-  flows_from, flows_to, goes_on, has_group, has_no_repeats, holds_links, is_by_run, is_made_by,
-  is_resting, links_fit, lists_absent, lists_resting, lists_status_changes, adds_carried, missed_by,
+  adds_carried, all_go_on, carried_from, carried_to, could_follow, could_have_had, could_link,
+  flows_from, flows_to, gains_run, goes_on, has_group, has_no_repeats, holds_links, is_by_run,
+  is_made_by, is_resting, links_fit, lists_absent, lists_resting, lists_status_changes, missed_by,
   rests_fit, same_spans, spans_fit, was_in_use, went_missing,
 }
 import ./options { Options }

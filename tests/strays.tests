@@ -103,13 +103,11 @@ test "nobody moves in a plain merge, however small" {
 }
 
 test "nobody moves because others cost their group its label" {
-  expect "{play("abc / axy", Options { least_link_size: 3 }).run(2).events}"
-    == "[1 was replaced by 2]"
-  expect play("abc defg / abg cdef", Options { least_link_size: 3 }).changes(2)
-    == "moved [c 1>2, g 2>1], carried []"
-  expect play(each("abc defg / abgxyz cdef", "abcxyz defg / abg cdef"), Options {
-    least_link_size: 3,
-  }).changes(2) == "moved [c 1>2, g 2>3], carried [a 1>3, b 1>3]"
+  options = Options { least_link_size: 3 }
+  expect "{play("abc / axy", options).run(2).events}" == "[1 was replaced by 2]"
+  expect play("abc defg / abg cdef", options).changes(2) == "moved [c 1>2, g 2>1], carried []"
+  expect play(each("abc defg / abgxyz cdef", "abcxyz defg / abg cdef"), options).changes(2)
+    == "moved [c 1>2, g 2>3], carried [a 1>3, b 1>3]"
 }
 
 test "newcomers can hide a real change of sides, whatever the least link size" {
