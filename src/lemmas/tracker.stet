@@ -85,11 +85,6 @@ proof fn flows_follow<Item: Key + Ordered + Owned + Copy>(
   prove every flow in flows {
     if flow.to is some(to) { is_used(after, to) }
   }
-
-  prove every index, life in tracker.lineage.lives {
-    flows_from(flows, Int(Label(index + 1))) == has_group(life)
-      and (life.retired_in is none or not is_used(after, Label(index + 1)))
-  }
 }
 
 // After a run, the new lineage, labels and remembered members keep the claims on a Tracker.
@@ -131,7 +126,6 @@ proof fn run_keeps_claims<Item: Key + Ordered + Owned + Copy>(
 
   statuses_go_on(lives, earlier.lineage.lives, before, after, flows, lineage.run_count, allowance)
   prove remembers_resting(remembered, lives)
-  prove rests_follow(remembered, lives, earlier)
   still_apart(earlier, remembered, lives)
   prove every label, members in remembered {
     could_have_had(lineage.links, missing_since(lives, label), Int(label), members.size)
